@@ -37,6 +37,16 @@ pub fn Site.make(self, move: Move, edit loads: [Load]) {
   loads[group.home] = loads[group.home].minus(group.frees)
 }
 
+pub fn Site.undo(self, move: Move, edit loads: [Load]) {
+  group = @groups[move.group]
+  loads[move.to] = loads[move.to].minus(group.size)
+  loads[group.home] = loads[group.home].plus(group.frees)
+}
+
+pub fn Site.allows_ending_with(self, loads: [Load]) -> Bool {
+  every at, volume in @volumes { loads[at].is_within(volume.ceiling()) }
+}
+
 // The specs below say what the rules mean, without the helpers that the code uses.
 
 spec fn bytes_after(site: Site, moves: [Move], volume: Int) -> Int {
@@ -110,10 +120,7 @@ pub fn Plan.checked(site: Site, moves: [Move]) -> Plan? {
     moved.add(move.group)
   }
 
-  for at, volume in site.volumes {
-    if not loads[at].is_within(volume.ceiling()) { return none }
-  }
-
+  if not site.allows_ending_with(loads) { return none }
   Plan { site, moves }
 }
 
