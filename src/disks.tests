@@ -4,7 +4,7 @@ import io
 import system
 
 fn with_folder_for(path: Str) -> Path {
-  io.make_folders(system.any_path(path.cut_last('/').0))
+  io.make_folders(system.any_path("{path.cut_last('/').0}/"))
   system.any_path(path)
 }
 

@@ -1,0 +1,100 @@
+// Which projects have a running job. The operator supplies a list with a line for each job, which
+// is the name of a project, or an absolute path that the job uses.
+import cli
+import exec
+import io
+import system
+import ./volumes { Volume }
+
+pub data Source { file: Path? = none, program: cli.Setting? = none }
+
+// A project that has been busy stays so for the whole run, since a list can look empty while it's
+// being rewritten, and a pipe can only be read once.
+pub type Jobs { source: Source, busy: Set<Text> = Set(), unknown_names: Set<Text> = Set() }
+
+pub type BadList = unclear_line(Text) | program_failed(Text)
+
+pub BadList is Shown {
+  fn text(self) -> LogLine {
+    match self {
+      :unclear_line(line) => "the job {line} is neither a project's name nor an absolute path"
+      :program_failed(why) => "couldn't list the running jobs: {system.unquoted_line(why)}"
+    }
+  }
+}
+
+pub fn Jobs.new(take source: Source) -> Jobs { Jobs { source } }
+
+// As of the last `refresh`.
+pub fn Jobs.is_busy(self, volume: Volume, project: Str) -> Bool {
+  @busy.has(volume.path_of(project))
+}
+
+// The names on the list that aren't on any volume, which may be mistakes.
+pub fn Jobs.unknown_names(self) -> List<Text> { @unknown_names.keys() }
+
+pub fn Jobs.refresh(edit self, volumes: [Volume]) {
+  list = system.decode_file_name(@source.read())
+  var seen = Set<Text>()
+  for line in list.lines() {
+    if line.is_blank() or seen.has(line) { continue }
+    seen.add(line)
+
+    // Spaces at the end of a line are usually padding, but a name can have them too.
+    (padded, job) = (line.trim_start(), line.trim())
+    var was_found = @mark_job(job, volumes)
+    if padded != job and @mark_job(padded, volumes) { was_found = true }
+    if not was_found and not job.starts_with("/") { @unknown_names.add(job) }
+  }
+}
+
+fn Source.read(self) -> List<u8> {
+  var list = if @file is some(path) { io.read(path) } else { List<u8>() }
+  if @program is some(program) {
+    run = exec.run("{program.setting()}", timeout: 5m) catch e {
+      fail BadList.program_failed("{e}")
+    }
+
+    output = run.output_if_ok() else fail BadList.program_failed("{program.text()} failed")
+    list.push('\n')
+    list.extend(output)
+  }
+
+  list
+}
+
+// Returns whether the job's folder exists.
+fn Jobs.mark_job(edit self, job: Str, volumes: [Volume]) -> Bool {
+  if job.starts_with("/") { return @mark_path(job, volumes) }
+  if job.contains("/") { fail BadList.unclear_line(job) }
+
+  var was_found = false
+  for volume in volumes {
+    if @mark_path(volume.path_of(job), volumes) { was_found = true }
+  }
+
+  was_found
+}
+
+// Marks each project that the path passes through, whatever links it takes to get there. Returns
+// false if the path's end is missing, as when a job has removed its own working folder.
+fn Jobs.mark_path(edit self, path: Str, volumes: [Volume]) -> Bool {
+  var so_far = ""
+  for name in path.split('/') {
+    if name.is_empty() { continue }
+    so_far += "/{name}"
+    real_path = io.real_path(system.any_path(so_far)) catch io.Error {
+      reason: :missing | :not_folder,
+      ..,
+    } {
+      return false
+    }
+
+    for volume in volumes {
+      below = real_path.strip_prefix(volume.path_of("")) else continue
+      @busy.add(volume.path_of(below.cut('/').0))
+    }
+  }
+
+  true
+}

@@ -1,0 +1,54 @@
+import exec { FakeExec, FakeStreams, Scripts }
+import system { FakeDisk }
+import ./disks { put, symlink }
+import ./load { Load }
+
+with Fs, Disk, FileInfo, FileControl = FakeDisk.new()
+with Exec, Scripts = FakeExec.new(), Net = FakeStreams.new()
+
+fn two_volumes() -> List<Volume> {
+  for project in ["/a/p", "/a/pp", "/a/q", "/b/moved.2", "/b/pad "] { put("{project}/run/x", "") }
+  symlink("/b/moved.2", "/a/moved")
+  symlink("/a/q", "/a/p/input")
+  symlink("/a/p/run", "/home/ann/work")
+  volumes.resolve([("/a", Load {}), ("/b", Load {})])
+}
+
+fn busy_for(list: Str) -> List<Text> {
+  put("/etc/jobs", list)
+  var jobs = Jobs(Source { file: "/etc/jobs" })
+  jobs.refresh(two_volumes())
+  jobs.busy.keys().sorted()
+}
+
+test "a job is found by its project's name, or by any path into the project" {
+  line =
+    each("p", " p \r\n\n", "/a/p", " /a//p/run/ ", "/a/p/gone/x", "/home/ann/work", "/b/../a/p")
+  expect busy_for(line) == ["/a/p"]
+}
+
+test "a project that has moved is still found by its old name or path" {
+  expect busy_for(each("moved", "/a/moved/run")) == ["/b/moved.2"]
+}
+
+test "a path through two projects marks both" { expect busy_for("/a/p/input") == ["/a/p", "/a/q"] }
+
+test "a name may end in a space" { expect busy_for(each("pad ", "/b/pad ")) == ["/b/pad "] }
+
+test "a job elsewhere marks nothing" { expect busy_for("/home/ann\n/a\n/gone\nother").is_empty() }
+
+test "a line that can't be understood isn't ignored" {
+  expect busy_for(each("a/p", "1234 /a/p")) fails BadList.unclear_line(_)
+}
+
+test "a project stays busy when the list is emptied, and an unknown name is noted" {
+  all = two_volumes()
+  var jobs = Jobs(Source { file: "/etc/jobs" })
+  for list in ["p\ntypo", ""] {
+    put("/etc/jobs", list)
+    jobs.refresh(all)
+  }
+
+  expect jobs.is_busy(all[0], "p") and not jobs.is_busy(all[1], "p")
+  expect jobs.unknown_names() == ["typo"]
+}
