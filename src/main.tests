@@ -1,0 +1,105 @@
+// These tests run the real main on a simulated machine.
+import exec { Script }
+import server/scenarios { CommandResult, main_host, run_command, write_file }
+import ./disks { hard_link, put }
+
+const both = "--volume /a 100K 50 --volume /b 100K 20"
+
+fn kilobytes(n: Size, fill: Str) -> Text { fill.repeat(n * 1_024) }
+
+// /a is short of space, and /b of file slots. climate and ocean share a file.
+fn with_crowded_site(scene: fn()) {
+  scenarios.run(main, autostart: false, files: [("jobs", "fusion\n")], () => {
+    main_host().run_function(() => {
+      put("/a/climate/grid", kilobytes(20, "g"))
+      hard_link("/a/climate/grid", "/a/ocean/grid")
+      put("/a/fusion/state", kilobytes(10, "f"))
+      put("/a/stars/sky", kilobytes(68, "s"))
+      for i in 0..7 { put("/b/genes/read{i}", kilobytes(1, "{i}")) }
+      for i in 0..3 { put("/b/words/page{i}", "") }
+      put("/b/quakes/waves", kilobytes(30, "w"))
+      put("/b/readme", "")
+      put("/b/license", "")
+      put("/b/.archive/note", "")
+      put("/b/.archive/index", "")
+    })
+
+    main_host().edit_disk(disk => for volume in ["/a", "/b"] { disk.mount(volume) })
+    scene()
+  })
+}
+
+const preview_text = """
+  Now
+  Volume     Bytes      Limit    Use  Files  Limit    Use  State
+  /a      98.0 KiB  100.0 KiB  98.0%      7     50  14.0%  short of space
+  /b      37.0 KiB  100.0 KiB  37.0%     19     20  95.0%  short of file slots
+
+  Staying put
+  /a  fusion: fusion has a running job
+
+  Moves
+  Step  From  To     Bytes   Peak  Files   Peak  Projects
+     1  /b    /a       0 B  98.0%      4  22.0%  words
+     2  /a    /b  20.0 KiB  57.0%      3  95.0%  climate + ocean
+     3  /b    /a   7.0 KiB  85.0%      8  36.0%  genes
+
+  Afterward
+  Volume     Bytes      Limit    Use  Files  Limit    Use  State
+  /a      85.0 KiB  100.0 KiB  85.0%     18     50  36.0%  ok
+  /b      50.0 KiB  100.0 KiB  50.0%     12     20  60.0%  ok
+
+  3 moves to copy 27.0 KiB in 15 files. That leaves every volume at or below 90% of its limits.
+
+  """
+
+test "the preview shows an order that fits at every step" with scenarios {
+  with_crowded_site(() => {
+    expect run_command("{both} --jobs jobs") == CommandResult { stdout: preview_text }
+  })
+}
+
+test "a job in one project holds the one that's tied to it" with scenarios {
+  with_crowded_site(() => {
+    write_file("jobs", "fusion\n/a/ocean\n")
+    result = run_command("{both} --jobs jobs")
+    expect result.exit_code == 3
+    expect result.stdout.contains("/a  climate + ocean: ocean has a running job\n")
+    expect result.stdout.count("climate") == 1
+    expect result.stdout.ends_with("No plan brings every volume down to 90% of its limits.\n")
+  })
+}
+
+test "a program can list the jobs, and nothing is planned if it fails" with scenarios {
+  with_crowded_site(() => {
+    Exec.register("/bin/jobs", Script { steps: [:stdout("/a/fusion\n")] })
+    expect run_command("{both} --jobs-program /bin/jobs") == CommandResult { stdout: preview_text }
+
+    Exec.register("/bin/down", Script { code: 1 })
+    expect run_command("{both} --jobs-program /bin/down") == CommandResult {
+      exit_code: 1,
+      stderr: "rebalance: couldn't list the running jobs: /bin/down failed\n",
+    }
+  })
+}
+
+test "the target decides what's crowded, and a stray name is reported" with scenarios {
+  with_crowded_site(() => {
+    write_file("jobs", "fuson\n")
+    result = run_command("{both} --jobs jobs --target 98")
+    expect result.exit_code == 0 and result.stdout.contains("\nNothing to move.")
+    expect result.stderr.contains("fuson")
+  })
+}
+
+test "a wrong command line exits with 2, and a wrong file with 1" with scenarios {
+  with_crowded_site(() => {
+    expect run_command(both).exit_code == 2
+    expect run_command("--volume /a 1G 1M --jobs jobs").exit_code == 2
+    expect run_command("{both} --volume /c lots 1M --jobs jobs").exit_code == 2
+    expect run_command("{both} --jobs jobs --target 101").exit_code == 2
+    expect run_command("{both} --jobs gone").exit_code == 1
+    expect run_command("{both} --volume /c 1G 1M --jobs jobs").exit_code == 1
+    expect run_command("{both} --volume /a/stars 1G 1M --jobs jobs").exit_code == 1
+  })
+}
