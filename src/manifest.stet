@@ -1,0 +1,99 @@
+// A listing of everything in a group's projects, as it was at one time. A move copies what's listed
+// and no more, and compares later listings with it to notice any change.
+import file_details
+import io
+import system
+import unix { Metadata }
+import ./load { Load, max_amount }
+import ./trees
+
+pub data Entry {
+  project: Size,
+  below: Text,  // such as "/runs/out.dat", or "" for the project's own folder
+  found: Metadata,
+  same_file_as: Size?,  // the position of this stored file's first name, if that's an earlier one
+}
+
+// Each folder comes before what's in it.
+pub data Manifest { entries: List<Entry> }
+
+// The entry's path from the top of a volume where the projects' folders have these names.
+pub fn Entry.path(self, folders: [Text]) -> Text { "{folders[@project]}{@below}" }
+
+pub fn list(volume: io.Folder, folders: [Text]) -> Manifest {
+  var entries = List<Entry>(), first_by_inode = Map<Int, Size>(), bytes = 0
+  for project, name in folders {
+    top = volume.subfolder(name)
+    entries.push(Entry {
+      project,
+      below: "",
+      found: file_details.metadata_of(top),
+      same_file_as: none,
+    })
+
+    trees.each_entry(top, (path, found) => {
+      var same_file_as: Size? = none
+      if trees.has_several_names(found) {
+        same_file_as = first_by_inode.get(found.inode)
+        if same_file_as is none { first_by_inode[found.inode] = entries.size }
+      }
+
+      if same_file_as is none {
+        if trees.bytes_of(found) > max_amount - bytes { fail top.error("", :too_large) }
+        bytes += trees.bytes_of(found)
+      }
+
+      entries.push(Entry {
+        project,
+        below: "/{system.decode_file_name(path)}",
+        found,
+        same_file_as,
+      })
+    })
+  }
+
+  Manifest { entries }
+}
+
+pub fn Manifest.size(self) -> Load {
+  var total = Load {}
+  for entry in @entries {
+    if entry.same_file_as is not none { continue }
+    total = total.plus(Load { bytes: trees.bytes_of(entry.found), files: 1 })
+  }
+
+  total
+}
+
+// Returns the first entry that a copy couldn't stand in for: a file with a name that's outside the
+// group, a special file, or something that isn't on the volume's own device.
+pub fn Manifest.first_obstacle(self, device: Int) -> Entry? {
+  var names_listed = List.filled(@entries.size, 0)
+  for at, entry in @entries { names_listed[entry.same_file_as else at] += 1 }
+
+  for at, entry in @entries {
+    found = entry.found
+    if found.device != device or found.kind is not :file | :folder | :link { return entry }
+    if trees.has_several_names(found) and found.links != names_listed[entry.same_file_as else at] {
+      return entry
+    }
+  }
+
+  none
+}
+
+// Whether nothing changed between this listing and a later one. Renaming a project's folder marks
+// that folder as changed, which `was_renamed` allows for.
+pub fn Manifest.is_unchanged_in(self, later: Manifest, was_renamed: Bool = false) -> Bool {
+  @entries.size == later.entries.size
+    and every at, entry in @entries { entry.is_unchanged_in(later.entries[at], was_renamed) }
+}
+
+fn Entry.is_unchanged_in(self, later: Entry, was_renamed: Bool) -> Bool {
+  (was, now) = (@found, later.found)
+  (@project, @below) == (later.project, later.below)
+    and was.is_same_file(now)
+    and (was.size, was.links, was.modified) == (now.size, now.links, now.modified)
+    and (was.mode, was.user, was.group) == (now.mode, now.user, now.group)
+    and (was.changed == now.changed or (was_renamed and @below.is_empty()))
+}
