@@ -1,0 +1,83 @@
+// Checks a copy against its originals, by reading both back.
+import io
+import unix { Metadata }
+import ./attributes
+import ./copying { Side }
+import ./manifest { Entry, Manifest }
+import ./trees
+
+const chunk_bytes = 1 << 20
+
+pub table Aspect | description: Literal {
+  names          | "the files that it holds"
+  metadata       | "kind, size, owner, mode or time"
+  sharing        | "its hard links"
+  contents       | "contents"
+  attributes     | "ACLs or extended attributes"
+}
+
+pub data Mismatch { path: Text, aspect: Aspect }
+
+pub Mismatch is Shown {
+  fn text(self) -> LogLine { "{@path} and its copy differ in {@aspect.description}" }
+}
+
+pub fn verify(listed: Manifest, from: Side, to: Side) {
+  copied = manifest.list(to.top, to.folders)
+  if copied.entries.size != listed.entries.size {
+    fail Mismatch { path: from.top.name_of(from.folders[0]), aspect: :names }
+  }
+
+  for at, entry in listed.entries {
+    aspect = listed_difference(entry, copied.entries[at]) else stored_difference(entry, from, to)
+    if aspect is some(found) {
+      fail Mismatch { path: from.top.name_of(entry.path(from.folders)), aspect: found }
+    }
+  }
+}
+
+fn listed_difference(original: Entry, made: Entry) -> Aspect? {
+  if original.project != made.project or original.below != made.below { return :names }
+  if not has_same_metadata(original.found, made.found) { return :metadata }
+  if original.same_file_as != made.same_file_as { return :sharing }
+  none
+}
+
+// Some file systems only keep whole seconds, and a link has no mode of its own.
+fn has_same_metadata(original: Metadata, made: Metadata) -> Bool {
+  original.kind == made.kind
+    and trees.bytes_of(original) == trees.bytes_of(made)
+    and (original.user, original.group) == (made.user, made.group)
+    and (original.mode == made.mode or original.kind is :link)
+    and original.modified.seconds == made.modified.seconds
+}
+
+fn stored_difference(entry: Entry, from: Side, to: Side) -> Aspect? {
+  if entry.same_file_as is not none { return none }
+  (from_path, to_path) = (entry.path(from.folders), entry.path(to.folders))
+  if entry.found.kind is :link {
+    is_same = copying.link_target(to.top, to_path) == copying.new_link_target(entry, from)
+    return if is_same { none } else { :contents }
+  }
+
+  (original, made) = if entry.found.kind is :folder {
+    (from.top.subfolder(from_path).into_handle(), to.top.subfolder(to_path).into_handle())
+  } else {
+    (original_file, made_file) = (from.top.open(from_path), to.top.open(to_path))
+    if not has_same_contents(original_file, made_file, entry.found.size) { return :contents }
+    (original_file.into_handle(), made_file.into_handle())
+  }
+
+  wanted = attributes.of(original, from.top.name_of(from_path))
+  if attributes.of(made, to.top.name_of(to_path)) == wanted { none } else { :attributes }
+}
+
+fn has_same_contents(original: io.File, made: io.File, size: Int) -> Bool {
+  for at in 0..size by chunk_bytes {
+    count = min(chunk_bytes, size - at)
+    wanted = original.read_exact(at, count) else return false
+    if made.read_exact(at, count) != wanted { return false }
+  }
+
+  true
+}
