@@ -39,10 +39,10 @@ const preview_text = """
   /a  fusion: fusion has a running job
 
   Moves
-  Step  From  To     Bytes   Peak  Files   Peak  Projects
-     1  /b    /a       0 B  98.0%      4  22.0%  words
-     2  /a    /b  20.0 KiB  57.0%      3  95.0%  climate + ocean
-     3  /b    /a   7.0 KiB  85.0%      8  36.0%  genes
+  Step  From  To     Bytes   Peak  Files    Peak  Projects
+     1  /b    /a       0 B  98.2%      4   24.0%  words
+     2  /a    /b  20.0 KiB  57.2%      3  100.0%  climate + ocean
+     3  /b    /a   7.0 KiB  85.2%      8   38.0%  genes
 
   Afterward
   Volume     Bytes      Limit    Use  Files  Limit    Use  State

@@ -3,6 +3,7 @@ import io
 import ./jobs { Jobs }
 import ./load { Load }
 import ./plan { Group, Site }
+import ./record
 import ./scan { Obstacle }
 import ./ties { Tied }
 import ./volumes { Volume }
@@ -29,8 +30,16 @@ pub fn make(all: [Volume], target: Percent, edit running: Jobs) -> Survey {
     survey.site.volumes.push(plan.Volume { used, target: percent_of(limit, target), limit })
     for tied in ties.groups(contents[home]) {
       pin = pin_of(tied, volume, running)
-      survey.site.groups.push(group_of(tied, home, is_pinned: pin is not none))
-      survey.details.push(Details { projects: tied.projects.map(project => project.name), pin })
+      projects = tied.projects.map(project => project.name)
+      survey.site.groups.push(Group {
+        home,
+        size: tied.size,
+        needs: tied.size.plus(record.room_for(volume, projects)),
+        frees: tied.size.minus(Load { files: projects.size }),
+        is_pinned: pin is not none,
+      })
+
+      survey.details.push(Details { projects, pin })
     }
   }
 
@@ -56,9 +65,4 @@ fn pin_of(tied: Tied, volume: Volume, running: Jobs) -> Pin? {
   }
 
   none
-}
-
-fn group_of(tied: Tied, home: Size, is_pinned: Bool) -> Group {
-  links_left = Load { files: tied.projects.size }
-  Group { home, size: tied.size, needs: tied.size, frees: tied.size.minus(links_left), is_pinned }
 }
