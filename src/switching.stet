@@ -1,0 +1,179 @@
+// Replaces a group's projects with links to their copies, in steps that survive a crash. Up to the
+// commit a move is undone, and after it a move is finished. Each step can be repeated.
+import file_details
+import io
+import sockets
+import system
+import ./copying { Side }
+import ./manifest { Manifest }
+import ./record { Record, Stage }
+import ./trees
+import ./verifying
+import ./volumes { Volume }
+
+pub type Switch { record: Record, source: Volume, receiver: Volume, from: io.Folder, to: io.Folder }
+
+// How a move ended. The originals are kept, at these paths, if they may have something that their
+// copies lack.
+pub type Ending = undone | finished | finished_keeping(List<Text>)
+
+pub data Recovery { projects: List<Text>, ending: Ending }
+
+pub data UnknownSource { path: Text }
+
+pub UnknownSource is Shown {
+  fn text(self) -> LogLine { "a move from {@path} is unfinished, so give that volume too" }
+}
+
+pub fn begin(source: Volume, receiver: Volume, projects: [Text]) -> Switch {
+  (from, to) = (io.Folder.open_to_edit(source.path), io.Folder.open_to_edit(receiver.path))
+  Switch { record: record.create(source, projects, to), source, receiver, from, to }
+}
+
+pub fn Switch.copies(self) -> Side { Side.open(@receiver, @record.copy_names()) }
+
+// Where the projects really are once they've moved.
+pub fn Switch.new_paths(self) -> List<Text> {
+  @record.new_names().map(name => @receiver.path_of(name))
+}
+
+// Makes the copies the real projects. The old paths lead nowhere for a moment, so Ctrl-C is held
+// off.
+pub fn Switch.commit(self) {
+  for name in @record.new_names() {
+    if @to.exists(name) { fail @to.error(name, :exists) }
+  }
+
+  sockets.ignore_signals([:int, :term, :hup], () => {
+    for i, aside in @record.aside_names() {
+      @from.rename_new(@record.projects[i].name, aside, durable: false)
+    }
+
+    @from.sync()
+    record.advance(@to, :copying, :committed)
+    @publish()
+  })
+}
+
+fn Switch.publish(self) {
+  for i, hidden in @record.copy_names() {
+    new_name = @record.projects[i].new_name
+    if @to.exists(hidden) { @to.rename_new(hidden, new_name, durable: false) }
+    if not @to.exists(new_name) { fail @to.error(new_name, :missing) }
+  }
+
+  @to.sync()
+
+  // A volume that's out of file slots only has room for the links once the originals are gone.
+  @link_old_paths() catch io.Error { reason: :full, .. } {}
+}
+
+fn Switch.link_old_paths(self) {
+  for project in @record.projects {
+    target = @receiver.path_of(project.new_name)
+    is_link = @from.stat(project.name)?.kind == :link
+    if is_link and copying.link_target(@from, project.name) == target { continue }
+    copying.make_link(@from, project.name, target)
+  }
+
+  @from.sync()
+}
+
+// Ends a committed move. `listed` is what was copied and verified.
+pub fn Switch.finish(self, listed: Manifest) -> Ending {
+  // Something that had a project open may have written to it since the last look.
+  claim before Switch.discard_originals(_) { last Manifest.is_unchanged_in returned true }
+
+  later = manifest.list(@from, @record.aside_names())
+  if listed.is_unchanged_in(later, was_renamed: true) {
+    @discard_originals()
+  } else {
+    @keep_originals()
+  }
+}
+
+// What the interrupted run knew is lost, so the copies are verified again.
+fn Switch.finish_after_crash(self) -> Ending {
+  claim before Switch.discard_originals(_) { verifying.verify returned _ }
+
+  @publish()
+  originals = Side.open(@source, @record.aside_names())
+  listed = manifest.list(@from, originals.folders) catch io.Error { reason: :missing, .. } {
+    return @keep_originals()
+  }
+
+  verifying.verify(
+    listed,
+    originals,
+    Side.open(@receiver, @record.new_names()),
+  ) catch verifying.Mismatch(_) {
+    return @keep_originals()
+  }
+
+  @discard_originals()
+}
+
+fn Switch.keep_originals(self) -> Ending {
+  @link_old_paths()
+  record.remove(@to, :committed)
+  :finished_keeping(@record.aside_names().map(name => @source.path_of(name)))
+}
+
+fn Switch.discard_originals(self) -> Ending {
+  record.advance(@to, :committed, :clearing)
+  @clear()
+}
+
+fn Switch.clear(self) -> Ending {
+  for aside in @record.aside_names() { remove_folder(@from, aside) }
+  @link_old_paths()
+  record.remove(@to, :clearing)
+  :finished
+}
+
+fn Switch.undo(self) -> Ending {
+  for i, aside in @record.aside_names() {
+    if @from.exists(aside) {
+      @from.rename_new(aside, @record.projects[i].name, durable: false)
+    }
+  }
+
+  @from.sync()
+  for hidden in @record.copy_names() { remove_folder(@to, hidden) }
+  @to.sync()
+  record.remove(@to, :copying)
+  :undone
+}
+
+// Finishes or undoes the move to this volume, if one was left unfinished.
+pub fn recover(receiver: Volume, all: [Volume]) -> Recovery? {
+  to = io.Folder.open_to_edit(receiver.path)
+  stage = try record.stage_on(to)
+  to.sync()  // The stage may have been reached without being saved.
+  found = record.read(to, stage)
+  source = all.first_where(volume => volume.real_path == found.from)
+    else fail UnknownSource { path: found.from }
+
+  from = io.Folder.open_to_edit(source.path)
+  switch = Switch { record: found, source, receiver, from, to }
+  ending = match stage {
+    :copying => switch.undo()
+    :committed => switch.finish_after_crash()
+    :clearing => switch.clear()
+  }
+
+  Recovery { projects: found.names(), ending }
+}
+
+// Anyone but root has to make read-only folders writable before emptying them.
+fn remove_folder(volume: io.Folder, name: Str) {
+  volume.remove_tree(name, durable: false) catch io.Error { reason: :denied, .. } {
+    top = volume.subfolder(name)
+    file_details.set_metadata(top, mode: 0o700)
+    trees.each_entry(top, (path, found) => if found.kind is :folder {
+      file_details.set_metadata(top, system.decode_file_name(path), mode: 0o700)
+    })
+
+    volume.remove_tree(name, durable: false)
+  }
+}
