@@ -4,4 +4,5 @@ stet 55 sha384:26ddffcae810c9e652173bd82c143449b901fbec22662ef3d37be99e9c436ea6b
 limits src/main.stet
   // A job's path can reach a project through links that are anywhere.
   may read anything
+  may edit each $--volume
   may run $--jobs-program

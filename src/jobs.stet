@@ -50,17 +50,13 @@ pub fn Jobs.refresh(edit self, volumes: [Volume]) {
 
 fn Source.read(self) -> List<u8> {
   var list = if @file is some(path) { io.read(path) } else { List<u8>() }
-  if @program is some(program) {
-    run = exec.run("{program.setting()}", timeout: 5m) catch e {
-      fail BadList.program_failed("{e}")
-    }
-
-    output = run.output_if_ok() else fail BadList.program_failed("{program.text()} failed")
-    list.push('\n')
-    list.extend(output)
-  }
-
+  if @program is some(program) { list = concat([list, "\n", output_of(program)]) }
   list
+}
+
+fn output_of(program: cli.Setting) -> List<u8> {
+  run = exec.run("{program.setting()}", timeout: 5m) catch e { fail BadList.program_failed("{e}") }
+  copy run.output_if_ok() else fail BadList.program_failed("{program.text()} failed")
 }
 
 // Returns whether the job's folder exists.

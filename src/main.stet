@@ -1,12 +1,15 @@
 // rebalance: relieves crowded volumes by moving project folders between them.
 import cli
 import io
+import ./applying
 import ./jobs { Jobs }
 import ./options { Options }
+import ./plan { Plan }
 import ./planner
 import ./preview
-import ./survey
-import ./volumes
+import ./record
+import ./survey { Percent, Survey }
+import ./volumes { Volume }
 
 table Outcome   | exit_code: u8 {
   relieved      | 0
@@ -14,17 +17,71 @@ table Outcome   | exit_code: u8 {
   still_crowded | 3
 }
 
+data Unfinished { volume: Text }
+
+Unfinished is Shown {
+  fn text(self) -> LogLine {
+    "a move to {@volume} is under way or was interrupted. If it was interrupted, use --apply"
+  }
+}
+
 fn run(given: Options) -> Outcome {
+  // A preview changes nothing, unless the operator's own program for listing jobs does.
+  claim if not given.apply { rebalance never called }
+  claim never uses files except [files.read, jobs.output_of, rebalance]
+
   all = volumes.resolve(given.limits())
   var running = Jobs(given.job_source())
-  found = survey.make(all, given.target, edit running)
+  if given.apply {
+    return rebalance(all, given.target, running, must_ask: not given.yes)
+  }
+
+  (_, chosen) = show_plan(all, given.target, edit running)
+  outcome_of(chosen)
+}
+
+fn rebalance(all: [Volume], target: Percent, take running: Jobs, must_ask: Bool) -> Outcome {
+  claim before applying.apply(_, _, _) { not must_ask or confirm returned true }
+
+  _locks = all.map(applying.lock)
+  applying.recover(all)
+  (found, chosen) = show_plan(all, target, edit running)
+  if chosen.moves.is_empty() { return outcome_of(chosen) }
+  if must_ask and not confirm() { return :still_crowded }
+
+  io.write_stdout("\n")
+  if applying.apply(found, chosen, running) { outcome_of(chosen) } else { :failed }
+}
+
+fn show_plan(all: [Volume], target: Percent, edit running: Jobs) -> (Survey, Plan) {
+  for volume in all {
+    top = io.Folder.open_to_read(volume.path)
+    if record.stage_on(top) is not none { fail Unfinished { volume: volume.name() } }
+    for name in record.leftovers(top) {
+      Log.line("rebalance: an earlier move left {volume.path_of(name)}")
+    }
+  }
+
+  found = survey.make(all, target, edit running)
   for name in running.unknown_names() {
     Log.line("rebalance: the job list names {name}, which isn't on any of these volumes")
   }
 
   choice = planner.choose(found.site)
   io.write_stdout(preview.text(found, choice))
-  if choice.plan.relieves_all() { :relieved } else { :still_crowded }
+  (found, choice.plan)
+}
+
+fn confirm() -> Bool {
+  io.write_stdout("Make these moves? [y/N] ")
+  answer = (io.read_stdin_line(max_line_bytes: 1_000) else []).trim().lower_ascii()
+  if answer == "y".bytes or answer == "yes".bytes { return true }
+  io.write_stdout("Nothing was moved.\n")
+  false
+}
+
+fn outcome_of(chosen: Plan) -> Outcome {
+  if chosen.relieves_all() { :relieved } else { :still_crowded }
 }
 
 fn main() -> u8 {

@@ -1,6 +1,8 @@
 // These tests run the real main on a simulated machine.
 import exec { Script }
-import server/scenarios { CommandResult, main_host, run_command, write_file }
+import server/scenarios {
+  CommandResult, becomes_true, main_host, run_command, start_command, write_file,
+}
 import ./disks { hard_link, put }
 
 const both = "--volume /a 100K 50 --volume /b 100K 20"
@@ -101,5 +103,68 @@ test "a wrong command line exits with 2, and a wrong file with 1" with scenarios
     expect run_command("{both} --jobs gone").exit_code == 1
     expect run_command("{both} --volume /c 1G 1M --jobs jobs").exit_code == 1
     expect run_command("{both} --volume /a/stars 1G 1M --jobs jobs").exit_code == 1
+  })
+}
+
+const apply = "{both} --jobs jobs --apply --yes"
+
+fn top_names() -> List<Text> {
+  main_host().run_function(() => io.list_names("/a") + io.list_names("/b"))
+}
+
+test "applying makes the moves that were shown, and leaves nothing more to do" with scenarios {
+  progress = """
+
+    Step 1 of 3: moving words, 0 B in 4 files
+      /b/words -> /a/words
+    Step 2 of 3: moving climate + ocean, 20.0 KiB in 3 files
+      /a/climate -> /b/climate
+      /a/ocean -> /b/ocean
+    Step 3 of 3: moving genes, 7.0 KiB in 8 files
+      /b/genes -> /a/genes
+    Done.
+
+    """
+
+  with_crowded_site(() => {
+    expect run_command(apply) == CommandResult { stdout: preview_text + progress }
+    expect main_host().run_function(() => io.is_same_file("/a/climate/grid", "/b/ocean/grid"))
+
+    // The volumes are now just as the preview said that they'd be.
+    again = run_command(apply)
+    expect again.exit_code == 0 and again.stdout.contains("Nothing to move.")
+    expect again.stdout.lines()[1..4] == preview_text.lines()[15..18]
+  })
+}
+
+test "nothing moves unless the answer is yes" with scenarios {
+  with_crowded_site(() => {
+    before = top_names()
+    for answer in ["", "\n", "n\n", "yesterday\n"] {
+      expect run_command("{both} --jobs jobs --apply", input: answer) == CommandResult {
+        exit_code: 3,
+        stdout: "{preview_text}Make these moves? [y/N] Nothing was moved.\n",
+      }
+    }
+
+    expect run_command("{both} --jobs jobs --yes").exit_code == 2
+    expect top_names() == before
+    expect run_command("{both} --jobs jobs --apply", input: "Y\n").stdout.ends_with("Done.\n")
+  })
+}
+
+test "a job that starts while the operator decides stops the run at its step" with scenarios {
+  with_crowded_site(() => {
+    process = start_command("{both} --jobs jobs --apply")
+    expect becomes_true(1m, () => process.stdout().contains("[y/N]"))
+    expect run_command(apply)
+      == CommandResult { exit_code: 1, stderr: "rebalance: another run is rebalancing /a\n" }
+
+    write_file("jobs", "ocean\n")
+    process.type_text("y\n")
+    expect process.wait_for_exit(1m) == 1
+    expect process.stderr()
+      == "rebalance: stopped at step 2, climate + ocean: a job has started there\n"
+    expect top_names().count(name => name == "climate" or name == "genes") == 2
   })
 }

@@ -5,15 +5,18 @@ import ./jobs
 import ./load { Load, max_amount }
 import ./survey { Percent }
 
-// Relieves crowded volumes by moving project folders between them.
+// Relieves crowded volumes by moving project folders. Without --apply, it only shows the plan.
 pub data Options {
   // a folder of projects and its limits, as in /scratch 500T 80M
   volumes: List<(cli.File, ByteLimit, FileLimit)>,
   jobs: cli.File?,             // a project's name or a path on each line, for each running job
   jobs_program: cli.Setting?,  // a program that prints such a list
   target: Percent = 90,        // how full a volume may be before it's crowded
+  apply: Bool,                 // make the moves, after showing them and asking
+  yes: Bool,                   // with --apply, don't ask
 }
   where volumes.size >= 2, "--volume is needed at least twice",
+    apply or not yes, "--yes only goes with --apply",
     jobs is not none or jobs_program is not none,
     "--jobs or --jobs-program is needed (if nothing is running, give --jobs /dev/null)"
 

@@ -25,6 +25,8 @@ pub fn amount(load: Load) -> Text { "{size(load.bytes)} in {load.files.with_noun
 // A group's projects, safe to show in a terminal.
 pub fn names(projects: [Text]) -> Text { printf.replace_control_chars(projects.join(" + ")) }
 
+pub fn link(from: Str, to: Str) -> Text { printf.replace_control_chars("{from} -> {to}") }
+
 fn size(bytes: Int) -> Text { printf.format_size(bytes, :binary) }
 
 // It's rounded up, so that a volume just above its target doesn't seem to be at it.

@@ -43,7 +43,10 @@ fn Record.hidden_names(self, kind: Str) -> List<Text> {
   List.filled_by(@projects.size, i => "{prefix}{@id}-{kind}-{i}")
 }
 
-pub fn is_own_name(name: Str) -> Bool { name.starts_with(prefix) }
+// What moves have left at the top of a volume, such as originals that were kept.
+pub fn leftovers(volume: io.Folder) -> List<Text> {
+  volume.list_names().filter(name => name.starts_with(prefix))
+}
 
 // The most room that the record of a move can take on the receiving volume.
 pub fn room_for(from: Volume, names: [Text]) -> Load {
