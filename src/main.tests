@@ -1,9 +1,14 @@
 // These tests run the real main on a simulated machine.
 import exec { Script }
+import file_details
+import sim
+import system
 import server/scenarios {
-  CommandResult, becomes_true, main_host, run_command, start_command, write_file,
+  CommandResult, becomes_true, check_concurrent, power_loss, main_host, run_command, start_command,
+  write_file,
 }
 import ./disks { hard_link, put }
+import ./scan
 
 const both = "--volume /a 100K 50 --volume /b 100K 20"
 
@@ -166,5 +171,126 @@ test "a job that starts while the operator decides stops the run at its step" wi
     expect process.stderr()
       == "rebalance: stopped at step 2, climate + ocean: a job has started there\n"
     expect top_names().count(name => name == "climate" or name == "genes") == 2
+  })
+}
+
+// The tests below disturb one move at each of its file operations. /b has just enough file slots.
+const tight = "--volume /a 2000 50 --volume /b 3000 6 --jobs jobs"
+
+fn with_one_move(scene: fn()) {
+  scenarios.run(main, autostart: false, files: [("jobs", "")], () => {
+    main_host().run_function(() => {
+      put("/a/p/runs/x", "x".repeat(1_900))
+      hard_link("/a/p/runs/x", "/a/q/y")
+      put("/a/q/z", "z")
+      io.make_folders("/b")
+    })
+
+    main_host().edit_disk(disk => for volume in ["/a", "/b"] { disk.mount(volume) })
+    scene()
+  })
+}
+
+fn expect_intact_on(volume: Str) {
+  main_host().run_function(() => {
+    expect io.read_text("/a/p/runs/x") == "x".repeat(1_900) and io.read_text("/a/q/z") == "z"
+    expect io.is_same_file("/a/p/runs/x", "/a/q/y")
+    expect io.real_path("/a/p") == "{volume}/p" and io.real_path("/a/q") == "{volume}/q"
+  })
+}
+
+test "whatever fails, the next run ends with the projects whole, moved and still tied"
+    with scenarios {
+  set_time_limit(300s)
+  with_one_move(() => {
+    if simulate(() => run_command("{tight} --apply --yes")).exit_code == 0 {
+      power_loss()
+      expect_intact_on("/b")
+    }
+
+    expect run_command("{tight} --apply --yes").exit_code == 0
+    power_loss()
+    expect_intact_on("/b")
+    expect top_names() == ["p", "q", "p", "q"]
+  })
+}
+
+const operation_count = 400
+
+// Runs the move, and calls `meanwhile` just before one of its file operations.
+fn move_with(
+  operation: Int,
+  meanwhile: concurrent fn() -> Bool fails io.Error,
+) -> (CommandResult, Bool) {
+  (result, answer) = sim.pause_at_file_operation(
+    operation,
+    1m,
+    () => run_command("{tight} --apply --yes"),
+    _ => main_host().run_function(() => meanwhile() catch e { panic("{e}") }),
+  )
+
+  if operation == operation_count { expect answer is none }  // So no operation was left out.
+  (result, answer == true)
+}
+
+test "the receiver is within its limits at every moment" with scenarios {
+  with_one_move(() => {
+    (result, is_over) = move_with(each(1..=operation_count), () => {
+      used = scan.volume(io.Folder.open_to_read("/b")).used
+      used.bytes > 3_000 or used.files > 6
+    })
+
+    expect result.exit_code == 0 and not is_over
+  })
+}
+
+test "a write at any moment is kept, at the old path or in an original that's reported"
+    with scenarios {
+  with_one_move(() => {
+    (result, was_written) = move_with(each(1..=operation_count), () => {
+      io.open_to_write("/a/q/z", create: false)
+          .write_at(0, "!") catch io.Error { reason: :missing, .. } {
+        return false
+      }
+
+      true
+    })
+
+    if not was_written { return }
+    kept = top_names().filter(name => name.ends_with("-old-1"))
+    folder = kept.first() else "q"
+    expect main_host().run_function(() => io.read_text(system.any_path("/a/{folder}/z"))) == "!"
+    if not kept.is_empty() {
+      expect result.exit_code == 1 and result.stderr.contains(folder)
+    }
+  })
+}
+
+// A copy's own folder is private until the rest of it is there.
+fn has_finished_copying() -> Bool {
+  io.list("/b").any(entry => {
+    found = file_details.metadata("/b/{entry.name}", follow: false) else return false
+    found.kind is :folder and found.mode != 0o700
+  })
+}
+
+test "a job that starts before the copy is complete keeps the group where it is" with scenarios {
+  with_one_move(() => {
+    (_, was_started) = move_with(each(1..=operation_count), () => {
+      if has_finished_copying() { return false }
+      io.save("jobs", "/a/q")
+      true
+    })
+
+    expect_intact_on(if was_started { "/a" } else { "/b" })
+    if was_started { expect top_names() == ["p", "q"] }
+  })
+}
+
+test "two runs at once don't get in each other's way" with scenarios {
+  with_one_move(() => {
+    check_concurrent("{tight} --apply --yes", "{tight} --apply --yes", reads: [tight], busy: [
+      "another run is rebalancing",
+    ])
   })
 }

@@ -9,6 +9,7 @@ import ./load { Load, max_amount }
 import ./volumes { Volume }
 
 const prefix = ".rebalance-"
+const draft_name = ".rebalance-draft"
 const id_bytes = 8
 
 pub type Stage =
@@ -70,9 +71,16 @@ pub fn create(from: Volume, names: [Text], receiver: io.Folder) -> Record {
   }
 
   created = Record { id: codec.hex(Random.bytes(id_bytes)), from: from.real_path, projects }
-  receiver.save_new(Stage.copying.file_name(), json.encode(created), mode: 0o600)
+  draft = receiver.create_new(draft_name, replacing: none, mode: 0o600)
+  draft.add(json.encode(created))
+  draft.sync()
+  draft.close()
+  receiver.rename(draft_name, Stage.copying.file_name())
   created
 }
+
+// A crash in `create` can leave a draft, which would take up a file slot.
+pub fn remove_draft(receiver: io.Folder) { receiver.remove(draft_name) }
 
 pub fn stage_on(receiver: io.Folder) -> Stage? {
   for stage in Stage.all {

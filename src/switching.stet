@@ -148,8 +148,9 @@ fn Switch.undo(self) -> Ending {
 // Finishes or undoes the move to this volume, if one was left unfinished.
 pub fn recover(receiver: Volume, all: [Volume]) -> Recovery? {
   to = io.Folder.open_to_edit(receiver.path)
+  record.remove_draft(to)
+  to.sync()  // The record's last change, even its removal, may not have been saved yet.
   stage = try record.stage_on(to)
-  to.sync()  // The stage may have been reached without being saved.
   found = record.read(to, stage)
   source = all.first_where(volume => volume.real_path == found.from)
     else fail UnknownSource { path: found.from }
