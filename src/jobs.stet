@@ -10,7 +10,12 @@ pub data Source { file: Path? = none, program: cli.Setting? = none }
 
 // A project that has been busy stays so for the whole run, since a list can look empty while it's
 // being rewritten, and a pipe can only be read once.
-pub type Jobs { source: Source, busy: Set<Text> = Set(), unknown_names: Set<Text> = Set() }
+pub type Jobs {
+  source: Source,
+  busy: Set<Text> = Set(),
+  unknown_names: Set<Text> = Set(),
+  resolved: Set<Text> = Set(),  // the paths that this refresh has already followed
+}
 
 pub type BadList = unclear_line(Text) | program_failed(Text)
 
@@ -35,10 +40,9 @@ pub fn Jobs.unknown_names(self) -> List<Text> { @unknown_names.keys() }
 
 pub fn Jobs.refresh(edit self, volumes: [Volume]) {
   list = system.decode_file_name(@source.read())
-  var seen = Set<Text>()
+  @resolved = Set()
   for line in list.lines() {
-    if line.is_blank() or seen.has(line) { continue }
-    seen.add(line)
+    if line.is_blank() { continue }
 
     // Spaces at the end of a line are usually padding, but a name can have them too.
     (padded, job) = (line.trim_start(), line.trim())
@@ -79,6 +83,7 @@ fn Jobs.mark_path(edit self, path: Str, volumes: [Volume]) -> Bool {
   for name in path.split('/') {
     if name.is_empty() { continue }
     so_far += "/{name}"
+    if @resolved.has(so_far) { continue }
     real_path = io.real_path(system.any_path(so_far)) catch io.Error {
       reason: :missing | :not_folder,
       ..,
@@ -86,6 +91,7 @@ fn Jobs.mark_path(edit self, path: Str, volumes: [Volume]) -> Bool {
       return false
     }
 
+    @resolved.add(so_far)
     for volume in volumes {
       below = real_path.strip_prefix(volume.path_of("")) else continue
       @busy.add(volume.path_of(below.cut('/').0))

@@ -52,3 +52,14 @@ test "a project stays busy when the list is emptied, and an unknown name is note
   expect jobs.is_busy(all[0], "p") and not jobs.is_busy(all[1], "p")
   expect jobs.unknown_names() == ["typo"]
 }
+
+test "each refresh follows the links again" {
+  all = two_volumes()
+  put("/etc/jobs", "/home/ann/work")
+  var jobs = Jobs(Source { file: "/etc/jobs" })
+  jobs.refresh(all)
+  io.remove("/home/ann/work")
+  symlink("/a/q", "/home/ann/work")
+  jobs.refresh(all)
+  expect jobs.is_busy(all[0], "q")
+}
