@@ -49,7 +49,12 @@ pub fn copy_group(listed: Manifest, from: Side, to: Side) {
 fn make_private_folder(entry: Entry, to: Side) {
   path = entry.path(to.folders)
   if not entry.below.is_empty() {
-    return to.top.make_folders(path, mode: 0o700, durable: false)
+    // Given the whole path, `make_folders` would try each level again, which is slow in a deep
+    // tree.
+    return to.top.with_parent(
+      path,
+      (parent, name) => parent.make_folders(name, mode: 0o700, durable: false),
+    )
   }
 
   // This fails if someone else has made the folder first.

@@ -78,6 +78,9 @@ def make_projects(b):
     if os.geteuid() == 0:
         os.chown("a/ocean/grid", 1001, 50)
         os.lchown("a/ocean/input", 1001, 50)
+        os.chown("a/ocean", 1001, 50)
+    for volume in ["a", b]:
+        os.chmod(volume, 0o1777)  # as a scratch volume often is
     os.chmod("a/ocean/grid", 0o4550)
     os.chmod("a/climate/runs", 0o2555)
 
