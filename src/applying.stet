@@ -15,6 +15,14 @@ pub InUse is Shown {
   fn text(self) -> LogLine { "another run is rebalancing {@volume}" }
 }
 
+pub data Stuck { volume: Text, cause: LogLine }
+
+pub Stuck is Shown {
+  fn text(self) -> LogLine {
+    "couldn't finish or undo the move to {@volume}: {@cause}. Mend that, and use --apply again"
+  }
+}
+
 pub fn lock(volume: Volume) -> io.Lock {
   io.Folder.open_to_edit(volume.path).lock(wait: 0s) catch io.Error { reason: :busy, .. } {
     fail InUse { volume: volume.name() }
@@ -24,7 +32,11 @@ pub fn lock(volume: Volume) -> io.Lock {
 // Finishes or undoes any move that's unfinished.
 pub fn recover(all: [Volume]) {
   for receiver in all {
-    recovery = switching.recover(receiver, all) else continue
+    found = switching.recover(receiver, all) catch e {
+      fail Stuck { volume: receiver.name(), cause: "{e}" }
+    }
+
+    recovery = found else continue
     names = system.unquoted_line(preview.names(recovery.projects))
     if recovery.ending is :undone {
       Log.line("rebalance: undid the unfinished move of {names}")

@@ -294,3 +294,23 @@ test "two runs at once don't get in each other's way" with scenarios {
     ])
   })
 }
+
+test "a move that can't be completed holds up every run until it can" with scenarios {
+  with_one_move(() => {
+    // Someone makes a folder at an old path, in the moment that it leads nowhere.
+    (result, was_made) = move_with(each(1..=operation_count), () => {
+      if io.exists("/a/q") { return false }
+      io.make_folders("/a/q")
+      true
+    })
+
+    if not was_made { return }
+    expect result.exit_code == 1
+    expect result.stderr.ends_with("exists. Mend that, and use --apply again\n")
+    expect run_command(tight).stderr.contains("a move to /b is under way or was interrupted")
+
+    main_host().run_function(() => io.remove("/a/q"))
+    expect run_command("{tight} --apply --yes").exit_code == 0
+    expect_intact_on("/b")
+  })
+}
