@@ -1,3 +1,70 @@
 # rebalance
 
-Relieves crowded volumes by moving project folders. SPEC.md describes it, and NOTES.md has its rules.
+Relieves crowded volumes by moving project folders between them. It weighs both bytes and file counts, keeps hard-linked projects together, and leaves a symbolic link at each old path.
+
+Build it with `stet release -o out/rebalance`, and put that folder on your PATH. Run it as root, or as the owner of every project, and from one machine at a time.
+
+## Try it
+In an empty folder, make one volume that's short of space and one that's short of file slots:
+
+    mkdir -p fast/climate fast/ocean fast/fusion bulk/genes
+    head -c 30M /dev/urandom > fast/climate/grid
+    ln fast/climate/grid fast/ocean/grid
+    head -c 66M /dev/urandom > fast/fusion/state
+    (cd bulk/genes && touch $(seq 96))
+    echo fusion > running.txt
+
+    rebalance --volume fast 100M 1000 --volume bulk 200M 100 --jobs running.txt
+
+That only shows the plan:
+
+    Now
+    Volume     Bytes      Limit    Use  Files  Limit    Use  State
+    fast    96.0 MiB  100.0 MiB  96.0%      5  1,000   0.5%  short of space
+    bulk         0 B  200.0 MiB   0.0%     97    100  97.0%  short of file slots
+
+    Staying put
+    fast  fusion: fusion has a running job
+
+    Moves
+    Step  From  To       Bytes   Peak  Files   Peak  Projects
+       1  bulk  fast       0 B  96.1%     97  10.3%  genes
+       2  fast  bulk  30.0 MiB  15.1%      3   5.0%  climate + ocean
+
+    Afterward
+    Volume     Bytes      Limit    Use  Files  Limit    Use  State
+    fast    66.0 MiB  100.0 MiB  66.0%    101  1,000  10.1%  ok
+    bulk    30.0 MiB  200.0 MiB  15.0%      4    100   4.0%  ok
+
+    2 moves to copy 30.0 MiB in 100 files. That leaves every volume at or below 90% of its limits.
+
+Add `--apply` to make the moves. It shows the plan again and asks first, unless you add `--yes`.
+
+## Options
+| Option | Meaning |
+|-|-|
+| `--volume FOLDER BYTES FILES` | A folder whose subfolders are projects, and its two limits. Give at least two. K, M, G, T and P are powers of 1,024 for bytes, and of 1,000 for files |
+| `--jobs FILE` | The running jobs. Each line is a project's name, or an absolute path that a job uses |
+| `--jobs-program PROGRAM` | A program that prints such a list. One of these two options is required |
+| `--target PERCENT` | A volume is crowded above this share of either limit. The default is 90 |
+
+The job list is read again before each copy and before each switch, so a program is the safer choice for a long run. With Slurm, a script that runs `squeue -h -t R -o %Z` lists the jobs' working folders. To hold a project in place for any other reason, add its name to the list.
+
+The exit code is 0 if the plan relieves every volume, and 3 if it doesn't or you decline it. It's 1 if something failed or a step was refused, and 2 for a wrong command line.
+
+## How a move works
+Each step checks the jobs, the hard links and the receiver's room again. It copies the projects under hidden names, and compares every byte with the originals. Then it sets the originals aside, puts links in their place, and removes them. The old paths lead nowhere for a moment during that switch.
+
+If a step fails or is refused, it's undone, or completed if it had already switched, and the run stops. Run the command again for a new plan. After a crash, the next `--apply` first finishes or undoes the move, using a `.rebalance-…` record at the top of the receiving volume. Until then the old paths may be missing.
+
+## What's proved
+- In a plan, each step fits both of its receiver's limits, counting the steps before it. No group moves twice, no pinned group moves, and the finished plan leaves no volume more crowded than it was. The planner's answer is checked on every run, and it's that check which is proved. Measuring the volumes is only tested.
+- Projects that were found to share a file are given the same group number. A group is given a reason to stay just when one of its projects was found to have a job or something that can't be moved. Finding those, and assembling the groups for the planner, is only tested.
+- A move only begins after its checks of hard links and room have passed. It only switches after the copy has been verified, the originals were found unchanged and the job check found no job. The originals are only marked for removal after one more check that they're unchanged, or after a crash, a second verification. That the checks are made is proved, and what they detect is only tested.
+- Without `--apply`, no file is changed, except by your own `--jobs-program`. Without `--yes`, no new move starts unless the question was confirmed.
+
+## What's only tested
+- On small sites, the plan leaves the least crowding and then copies the least, compared with trying every order of moves. On a large site the search is cut short, and a better plan may exist.
+- Copies keep their contents, hard links, owners, modes, times and ACLs, including between two real file systems.
+- A simulated move survives a kill, a power loss or a failing disk. Other tests write to a file, start a job or measure the receiver at each of its file operations, or start a second run.
+- By hand, on local disks: 20,000 projects with 300,000 files were planned in a second, and their 878 moves took 70 s. Moving 3 GiB and a project of 500,000 files took 90 s and 210 MB of memory. It hasn't been run on Lustre, GPFS or NFS.
