@@ -3,13 +3,25 @@ import cli
 import io
 import ./applying
 import ./jobs { Jobs }
+import ./moving
 import ./options { Options }
 import ./plan { Plan }
 import ./planner
 import ./preview
 import ./record
 import ./survey { Percent, Survey }
+import ./switching
 import ./volumes { Volume }
+
+// The steps that change a project are only reached through the functions whose claims guard them.
+claim never uses moving.Mover.move except [applying.apply]
+claim never uses switching.begin except [moving.Mover.move]
+claim never uses switching.Switch.commit except [moving.Mover.move]
+
+claim never uses switching.Switch.discard_originals except [
+  switching.Switch.finish,
+  switching.Switch.finish_after_crash,
+]
 
 table Outcome   | exit_code: u8 {
   relieved      | 0
@@ -29,6 +41,7 @@ fn run(given: Options) -> Outcome {
   // A preview changes nothing, unless the operator's own program for listing jobs does.
   claim if not given.apply { rebalance never called }
   claim never uses files except [files.read, jobs.output_of, rebalance]
+  claim before rebalance(_, _, _, must_ask) { must_ask or given.yes }
 
   all = volumes.resolve(given.limits())
   var running = Jobs(given.job_source())
