@@ -100,7 +100,6 @@ pub fn Plan.checked(site: Site, moves: [Move]) -> Plan? {
 
   var loads = site.loads(), moved = Set<Size>()
   for step, move in moves {
-    invariant loads.size == site.volumes.size
     invariant every at, load in loads {
       load.bytes == bytes_after(site, moves[..step], at)
         and load.files == files_after(site, moves[..step], at)

@@ -23,8 +23,6 @@ fn leaders(project_count: Size, shared_files: [SharedFile]) -> List<Size> {
 
   var sets = graph.UnionFind.new()
   for done, file in shared_files {
-    invariant every earlier in shared_files[..done] { are_joined(sets, earlier.holders) }
-
     for joined, holder in file.holders {
       invariant every earlier in shared_files[..done] { are_joined(sets, earlier.holders) }
       invariant are_joined(sets, file.holders[..joined])
