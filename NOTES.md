@@ -34,6 +34,7 @@ SPEC.md leaves these open. Each has the answer that the program gives today.
 - A group also stays put if it has a hard link outside its volume's projects, a mount point, a pipe, a socket or a device.
 
 ### Jobs
+- A job program that's on one of the volumes is refused, since a user could have changed it.
 - A job's path holds every project that it passes through, with links followed. A name holds that project on every volume, and whatever a link of that name leads to.
 - A project that has had a job stays put for the rest of the run.
 - A name that's on no volume gets a warning. A relative path, a path that can't be examined, or a job program that fails or takes over five minutes stops the run.

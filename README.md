@@ -45,10 +45,10 @@ Add `--apply` to make the moves. It shows the plan again and asks first, unless 
 |-|-|
 | `--volume FOLDER BYTES FILES` | A folder whose subfolders are projects, and its two limits. Give at least two. K, M, G, T and P are powers of 1,024 for bytes, and of 1,000 for files |
 | `--jobs FILE` | The running jobs. Each line is a project's name, or an absolute path that a job uses |
-| `--jobs-program PROGRAM` | A program that prints such a list. One of these two options is required |
+| `--jobs-program PROGRAM` | A program that prints such a list. At least one of these two options is required. Each can be repeated, as for two clusters, and every list counts |
 | `--target PERCENT` | A volume is crowded above this share of either limit. The default is 90 |
 
-The job list is read again before each copy and before each switch, so a program is the safer choice for a long run. With Slurm, a script that runs `squeue -h -t R -o %Z` lists the jobs' working folders. To hold a project in place for any other reason, add its name to the list.
+The job lists are read again before each copy and before each switch, so a program is the safer choice for a long run. With Slurm, a script that runs `squeue -h -t R -o %Z` lists the jobs' working folders. To hold a project in place for any other reason, add its name to the list.
 
 The exit code is 0 if the plan relieves every volume, and 3 if it doesn't or you decline it. It's 1 if something failed or a step was refused, and 2 for a wrong command line.
 

@@ -5,4 +5,6 @@ limits src/main.stet
   // A job's path can reach a project through links that are anywhere.
   may read anything
   may edit each $--volume
-  may run $--jobs-program
+  // This line can only name the last --jobs-program. Claims in src/main.stet allow just those given.
+  may run anything
+  only src/jobs may use programs

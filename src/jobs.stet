@@ -1,4 +1,4 @@
-// Which projects have a running job. The operator supplies a list with a line for each job, which
+// Which projects have a running job. The operator supplies lists with a line for each job, which
 // is the name of a project, or an absolute path that the job uses.
 import cli
 import exec
@@ -6,12 +6,12 @@ import io
 import system
 import ./volumes { Volume }
 
-pub data Source { file: Path? = none, program: cli.Setting? = none }
+pub data Source { files: List<Path> = [], programs: List<cli.Setting> = [] }
 
 // A project that has been busy stays so for the whole run, since a list can look empty while it's
 // being rewritten, and a pipe can only be read once.
 pub type Jobs {
-  source: Source,
+  pub readonly source: Source,
   busy: Set<Text> = Set(),
   unknown_names: Set<Text> = Set(),
   resolved: Set<Text> = Set(),  // the paths that this refresh has already followed
@@ -39,9 +39,38 @@ pub fn Jobs.is_busy(self, volume: Volume, project: Str) -> Bool {
 pub fn Jobs.unknown_names(self) -> List<Text> { @unknown_names.keys() }
 
 pub fn Jobs.refresh(edit self, volumes: [Volume]) {
-  list = system.decode_file_name(@source.read())
+  // Every list that was given is read, and counts.
+  claim if succeeds {
+    every file in @source.files {
+      any io.read(path, _) returned list {
+        identical(path, file) and Jobs.mark_list(_, list, volumes) returned _
+      }
+    }
+  }
+
+  claim if succeeds {
+    every program in @source.programs {
+      any output_of(asked) returned list {
+        identical(asked, program) and Jobs.mark_list(_, list, volumes) returned _
+      }
+    }
+  }
+
   @resolved = Set()
-  for line in list.lines() {
+  source = @source
+  for file in source.files { @mark_list(io.read(file), volumes) }
+  for program in source.programs {
+    if is_on_a_volume(program.text(), volumes) {
+      fail BadList.program_failed("{program.text()} is on a volume, where users could change it")
+    }
+
+    @mark_list(output_of(program), volumes)
+  }
+}
+
+fn Jobs.mark_list(edit self, list: [u8], volumes: [Volume]) {
+  text = system.decode_file_name(list)
+  for line in text.lines() {
     if line.is_blank() { continue }
 
     // Spaces at the end of a line are usually padding, but a name can have them too.
@@ -52,14 +81,29 @@ pub fn Jobs.refresh(edit self, volumes: [Volume]) {
   }
 }
 
-fn Source.read(self) -> List<u8> {
-  var list = if @file is some(path) { io.read(path) } else { List<u8>() }
-  if @program is some(program) { list = concat([list, "\n", output_of(program)]) }
-  list
+// A bare name counts if any folder of PATH has it on a volume.
+fn is_on_a_volume(program: Str, volumes: [Volume]) -> Bool {
+  places: List<Text> = if program.contains("/") {
+    [program]
+  } else {
+    search_path = Env.get("PATH") else return false
+    search_path.split(':').map(folder => "{if folder.is_empty() { "." } else { folder }}/{program}")
+  }
+
+  places.any(place => {
+    path = system.any_path(place)
+    is_there = io.exists(path) catch io.Error { reason: :denied, .. } { false }
+    is_there and volumes.any(volume => io.is_within(path, volume.path))
+  })
 }
 
+fn command_for(program: cli.Setting) -> exec.Command { "{program.setting()}" }
+
 fn output_of(program: cli.Setting) -> List<u8> {
-  run = exec.run("{program.setting()}", timeout: 5m) catch e { fail BadList.program_failed("{e}") }
+  claim before exec.run(command) { identical(command, command_for(program)) }
+  claim never uses programs except [exec.run]
+
+  run = exec.run(command_for(program), timeout: 5m) catch e { fail BadList.program_failed("{e}") }
   copy run.output_if_ok() else fail BadList.program_failed("{program.text()} failed")
 }
 

@@ -16,7 +16,7 @@ fn two_volumes() -> List<Volume> {
 
 fn busy_for(list: Str) -> List<Text> {
   put("/etc/jobs", list)
-  var jobs = Jobs(Source { file: "/etc/jobs" })
+  var jobs = Jobs(Source { files: ["/etc/jobs"] })
   jobs.refresh(two_volumes())
   jobs.busy.keys().sorted()
 }
@@ -43,7 +43,7 @@ test "a line that can't be understood isn't ignored" {
 
 test "a project stays busy when the list is emptied, and an unknown name is noted" {
   all = two_volumes()
-  var jobs = Jobs(Source { file: "/etc/jobs" })
+  var jobs = Jobs(Source { files: ["/etc/jobs"] })
   for list in ["p\ntypo", ""] {
     put("/etc/jobs", list)
     jobs.refresh(all)
@@ -56,7 +56,7 @@ test "a project stays busy when the list is emptied, and an unknown name is note
 test "each refresh follows the links again" {
   all = two_volumes()
   put("/etc/jobs", "/home/ann/work")
-  var jobs = Jobs(Source { file: "/etc/jobs" })
+  var jobs = Jobs(Source { files: ["/etc/jobs"] })
   jobs.refresh(all)
   io.remove("/home/ann/work")
   symlink("/a/q", "/home/ann/work")

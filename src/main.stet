@@ -23,6 +23,8 @@ claim never uses switching.Switch.discard_originals except [
   switching.Switch.finish_after_crash,
 ]
 
+claim never uses programs except [jobs.output_of]
+
 table Outcome   | exit_code: u8 {
   relieved      | 0
   failed        | 1
@@ -42,6 +44,14 @@ fn run(given: Options) -> Outcome {
   claim if not given.apply { rebalance never called }
   claim never uses files except [files.read, jobs.output_of, rebalance]
   claim before rebalance(_, _, _, must_ask) { must_ask or given.yes }
+
+  // Every list that the operator gave is among those that are read.
+  claim before survey.make(_, _, running) { identical(running.source, given.job_source()) }
+
+  // No other program is run.
+  claim before jobs.output_of(program) {
+    any named in given.jobs_programs { identical(named, program) }
+  }
 
   all = volumes.resolve(given.limits())
   var running = Jobs(given.job_source())

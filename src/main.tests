@@ -90,6 +90,43 @@ test "a program can list the jobs, and nothing is planned if it fails" with scen
   })
 }
 
+test "every list counts, wherever it comes among the options" with scenarios {
+  with_crowded_site(() => {
+    // None ends in a newline, so joining two would spoil a name.
+    write_file("one", "ocean")
+    write_file("two", "stars")
+    Exec.register("/bin/one", Script { steps: [:stdout("fusion")] })
+    Exec.register("/bin/two", Script { steps: [:stdout("/b/genes")] })
+    lists = each(
+      "--jobs one --jobs two --jobs-program /bin/one --jobs-program /bin/two",
+      "--jobs-program /bin/two --jobs two --jobs-program /bin/one --jobs one",
+    )
+
+    result = run_command("{both} {lists}")
+    for name in ["ocean", "stars", "fusion", "genes"] {
+      expect result.stdout.contains(": {name} has a running job\n")
+    }
+  })
+}
+
+test "one list that can't be read stops the run, although the others can" with scenarios {
+  with_crowded_site(() => {
+    Exec.register("/bin/up", Script {})
+    Exec.register("/bin/broken", Script { runnable: false })
+    Exec.register("/bin/down", Script { code: 1 })
+    lists = each(
+      "--jobs gone --jobs jobs",
+      "--jobs jobs --jobs gone",
+      "--jobs-program /bin/down --jobs-program /bin/up",
+      "--jobs-program /bin/broken --jobs-program /bin/up",
+      "--jobs jobs --jobs-program /bin/up --jobs-program /bin/down",
+    )
+
+    expect run_command("{both} {lists} --apply --yes")
+      is CommandResult { exit_code: 1, stdout: "", .. }
+  })
+}
+
 test "the target decides what's crowded, and a stray name is reported" with scenarios {
   with_crowded_site(() => {
     write_file("jobs", "fuson\n")

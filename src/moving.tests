@@ -15,7 +15,7 @@ fn mover() -> Mover {
   put("/etc/jobs", "")
   io.make_folders("/b")
   limit = Load { bytes: 1_000, files: 10 }
-  Mover(volumes.resolve([("/a", limit), ("/b", limit)]), Jobs(jobs.Source { file: "/etc/jobs" }))
+  Mover(volumes.resolve([("/a", limit), ("/b", limit)]), Jobs(jobs.Source { files: ["/etc/jobs"] }))
 }
 
 test "a group moves" {

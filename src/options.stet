@@ -9,21 +9,22 @@ import ./survey { Percent }
 pub data Options {
   // a folder of projects and its limits, as in /scratch 500T 80M
   volumes: List<(cli.File, ByteLimit, FileLimit)>,
-  jobs: cli.File?,             // a project's name or a path on each line, for each running job
-  jobs_program: cli.Setting?,  // a program that prints such a list
-  target: Percent = 90,        // how full a volume may be before it's crowded
-  apply: Bool,                 // make the moves, after showing them and asking
-  yes: Bool,                   // with --apply, don't ask
+  // a project's name or a path on each line, for each running job
+  jobs: List<cli.File>,
+  jobs_programs: List<cli.Setting>,  // a program that prints such a list
+  target: Percent = 90,              // how full a volume may be before it's crowded
+  apply: Bool,                       // make the moves, after showing them and asking
+  yes: Bool,                         // with --apply, don't ask
 }
   where volumes.size >= 2, "--volume is needed at least twice",
     apply or not yes, "--yes only goes with --apply",
-    jobs is not none or jobs_program is not none,
+    jobs.size + jobs_programs.size > 0,
     "--jobs or --jobs-program is needed (if nothing is running, give --jobs /dev/null)"
 
 pub Options is cli.Cli {
   volumes as "--volume FOLDER BYTES FILES",
   jobs as "--jobs FILE",
-  jobs_program as "--jobs-program PROGRAM",
+  jobs_programs as "--jobs-program PROGRAM",
   target as "--target PERCENT"
 }
 
@@ -32,7 +33,10 @@ pub fn Options.limits(self) -> List<(Path, Load)> {
 }
 
 pub fn Options.job_source(self) -> jobs.Source {
-  jobs.Source { file: @jobs?.path(), program: @jobs_program }
+  claim result.files.size == @jobs.size and identical(result.programs, @jobs_programs)
+  claim every at, file in @jobs { identical(result.files[at], file.path()) }
+
+  jobs.Source { files: @jobs.map(file => file.path()), programs: @jobs_programs }
 }
 
 type Limit = Int where 1 <= it <= max_amount

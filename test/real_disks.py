@@ -2,6 +2,7 @@
 """Moves awkward projects with the built program, between two real file systems where there are two."""
 import errno
 import os
+import shutil
 import stat
 import struct
 import subprocess
@@ -90,13 +91,24 @@ with tempfile.TemporaryDirectory(dir=OTHER_DISK) as b, tempfile.TemporaryDirecto
     os.chdir(here)
     make_projects(b)
     write("./jobs", b"#!/bin/sh\necho \"$PWD/a/fusion\"\n")
-    os.chmod("jobs", 0o755)
+    write("./idle", b"#!/bin/sh\n")
+    for program in ["jobs", "idle"]:
+        os.chmod(program, 0o755)
     projects = ["a/climate", "a/ocean", "a/fusion"]
-    before = snapshot(*projects)
-    site = ["--volume", "a", "9M", "100", "--volume", b, "10M", "100", "--jobs-program", "./jobs"]
+    site = ["--volume", "a", "9M", "100", "--volume", b, "10M", "100"]
+    site += ["--jobs-program", "./jobs", "--jobs-program", "./idle"]
 
     assert "fusion has a running job" in rebalance(*site)
     assert os.listdir(b) == []
+
+    # A program on a volume isn't run, since a user could have changed it.
+    shutil.copy("idle", "a/fusion/planted")
+    os.environ["PATH"] += ":" + os.path.abspath("a/fusion")
+    for program in ["a/fusion/planted", "planted"]:
+        assert rebalance(*site, "--jobs-program", program, code=1) == ""
+    rebalance(*site, "--jobs-program", "true")
+    os.remove("a/fusion/planted")
+    before = snapshot(*projects)
 
     assert rebalance(*site, "--apply", "--yes").endswith("Done.\n")
     assert snapshot(*projects) == before
