@@ -2,6 +2,7 @@
 // is the name of a project, or an absolute path that the job uses.
 import cli
 import exec
+import file_details
 import io
 import system
 import ./volumes { Volume }
@@ -14,7 +15,7 @@ pub type Jobs {
   pub readonly source: Source,
   busy: Set<Text> = Set(),
   unknown_names: Set<Text> = Set(),
-  resolved: Set<Text> = Set(),  // the paths that this refresh has already followed
+  resolved: Map<Text, Text> = Map(),  // where the paths that this refresh has followed lead
 }
 
 pub type BadList = unclear_line(Text) | program_failed(Text)
@@ -56,7 +57,7 @@ pub fn Jobs.refresh(edit self, volumes: [Volume]) {
     }
   }
 
-  @resolved = Set()
+  @resolved = Map()
   source = @source
   for file in source.files { @mark_list(io.read(file), volumes) }
   for program in source.programs {
@@ -69,15 +70,24 @@ pub fn Jobs.refresh(edit self, volumes: [Volume]) {
 }
 
 fn Jobs.mark_list(edit self, list: [u8], volumes: [Volume]) {
+  // No line is skipped, unless it's blank.
+  claim if succeeds {
+    every line in system.decode_file_name(list).lines() {
+      line.is_blank() or Jobs.mark_job(_, line.trim(), volumes) returned _
+    }
+  }
+
   text = system.decode_file_name(list)
   for line in text.lines() {
     if line.is_blank() { continue }
 
-    // Spaces at the end of a line are usually padding, but a name can have them too.
-    (padded, job) = (line.trim_start(), line.trim())
+    // Spaces around a line are usually padding, but a name can have them too.
+    (job, unindented) = (line.trim(), line.trim_start())
     var was_found = @mark_job(job, volumes)
-    if padded != job and @mark_job(padded, volumes) { was_found = true }
-    if not was_found and not job.starts_with("/") { @unknown_names.add(job) }
+    if unindented != job and @mark_job(unindented, volumes) { was_found = true }
+    if job.starts_with("/") { continue }
+    if line != unindented and @mark_job(line, volumes) { was_found = true }
+    if not was_found { @unknown_names.add(job) }
   }
 }
 
@@ -110,7 +120,7 @@ fn output_of(program: cli.Setting) -> List<u8> {
 // Returns whether the job's folder exists.
 fn Jobs.mark_job(edit self, job: Str, volumes: [Volume]) -> Bool {
   if job.starts_with("/") { return @mark_path(job, volumes) }
-  if job.contains("/") { fail BadList.unclear_line(job) }
+  if job.contains("/") or job is "." | ".." { fail BadList.unclear_line(job) }
 
   var was_found = false
   for volume in volumes {
@@ -123,24 +133,46 @@ fn Jobs.mark_job(edit self, job: Str, volumes: [Volume]) -> Bool {
 // Marks each project that the path passes through, whatever links it takes to get there. Returns
 // false if the path's end is missing, as when a job has removed its own working folder.
 fn Jobs.mark_path(edit self, path: Str, volumes: [Volume]) -> Bool {
-  var so_far = ""
+  var folder = ""
   for name in path.split('/') {
     if name.is_empty() { continue }
-    so_far += "/{name}"
-    if @resolved.has(so_far) { continue }
-    real_path = io.real_path(system.any_path(so_far)) catch io.Error {
-      reason: :missing | :not_folder,
-      ..,
-    } {
-      return false
-    }
-
-    @resolved.add(so_far)
-    for volume in volumes {
-      below = real_path.strip_prefix(volume.path_of("")) else continue
-      @busy.add(volume.path_of(below.cut('/').0))
-    }
+    folder = @mark_step(folder, name, volumes) else return false
   }
 
   true
+}
+
+// Follows one name from a folder, and returns where it leads. Neither path has a link in it.
+fn Jobs.mark_step(edit self, folder: Str, name: Str, volumes: [Volume]) -> Text? {
+  path = "{folder}/{name}"
+  if @resolved.get(path) is some(known) { return known }
+  is_link = (try file_details.metadata(system.any_path(path), follow: false)).kind is :link
+  found: Text? = if is_link or name is "." | ".." { real_path_of(path) } else { path }
+
+  // A link may cross a project on its way to somewhere else, or to nowhere.
+  if is_link {
+    target = system.decode_file_name(file_details.link_target(system.any_path(path)))
+    _ = @mark_path(if target.starts_with("/") { target } else { "{folder}/{target}" }, volumes)
+  }
+
+  real_path = try found
+  for volume in volumes {
+    below = real_path.strip_prefix(volume.path_of("")) else continue
+    @busy.add(volume.path_of(below.cut('/').0))
+  }
+
+  @resolved[path] = real_path
+  real_path
+}
+
+// The root is "". This fails on a loop of links, so `mark_step` never follows one.
+fn real_path_of(path: Str) -> Text? {
+  found = io.real_path(system.any_path(path)) catch io.Error {
+    reason: :missing | :not_folder,
+    ..,
+  } {
+    return none
+  }
+
+  found.trim_suffix("/")
 }

@@ -15,7 +15,7 @@ fn two_volumes() -> List<Volume> {
 }
 
 fn busy_for(list: Str) -> List<Text> {
-  put("/etc/jobs", list)
+  put("/etc/jobs", system.raw_name_bytes(list))
   var jobs = Jobs(Source { files: ["/etc/jobs"] })
   jobs.refresh(two_volumes())
   jobs.busy.keys().sorted()
@@ -33,12 +33,30 @@ test "a project that has moved is still found by its old name or path" {
 
 test "a path through two projects marks both" { expect busy_for("/a/p/input") == ["/a/p", "/a/q"] }
 
+test "a link's own way holds a project, even if it ends outside it or nowhere" {
+  symlink("/home", "/a/p/out")
+  symlink(each("/a/p/out", "/a/p/gone", "../../a/p/gone/x", "work/../out"), "/home/ann/hop")
+  symlink("hop", "/home/ann/job")
+  expect busy_for(each("/home/ann/hop", "/home/ann/job", "/home/ann/job/x")) == ["/a/p"]
+}
+
+test "a loop of links stops the run" {
+  symlink("./loop", "/home/loop")
+  expect busy_for("/home/loop") fails io.Error { .. }
+}
+
 test "a name may end in a space" { expect busy_for(each("pad ", "/b/pad ")) == ["/b/pad "] }
+
+test "a name may begin with a space, or not be UTF-8" {
+  name = each(" lead", " both ", system.decode_file_name([0xff]))
+  put("/a/{name}/x", "")
+  expect busy_for(each(name, "/a/{name}")) == ["/a/{name}"]
+}
 
 test "a job elsewhere marks nothing" { expect busy_for("/home/ann\n/a\n/gone\nother").is_empty() }
 
 test "a line that can't be understood isn't ignored" {
-  expect busy_for(each("a/p", "1234 /a/p")) fails BadList.unclear_line(_)
+  expect busy_for(each("a/p", "1234 /a/p", ".", "..")) fails BadList.unclear_line(_)
 }
 
 test "a project stays busy when the list is emptied, and an unknown name is noted" {
