@@ -12,6 +12,8 @@ pub data Group {
   frees: Load,  // what its home gains, after the links that are left behind
   is_pinned: Bool = false,
 }
+  where size.bytes <= needs.bytes and size.files <= needs.files, "a group needs room for its copy",
+    frees.bytes <= size.bytes and frees.files <= size.files, "a group can't free more than it has"
 
 pub data Site { volumes: List<Volume>, groups: List<Group> }
 
@@ -67,6 +69,12 @@ spec fn files_after(site: Site, moves: [Move], volume: Int) -> Int {
     - (if group.home == volume { group.frees.files } else { 0 })
 }
 
+spec fn are_loads_after(site: Site, moves: [Move], loads: [Load]) -> Bool {
+  every at, load in loads {
+    load.bytes == bytes_after(site, moves, at) and load.files == files_after(site, moves, at)
+  }
+}
+
 spec fn may_follow(site: Site, earlier: [Move], move: Move) -> Bool {
   group = site.groups.get(move.group) else return false
   receiver = site.volumes.get(move.to) else return false
@@ -81,6 +89,15 @@ spec fn every_step_is_safe(site: Site, moves: [Move]) -> Bool {
   every step in 0..moves.size { may_follow(site, moves[..step], moves[step]) }
 }
 
+// This goes by what each step leaves on its receiver, and not by the room that it asked for.
+spec fn overfills_no_receiver(site: Site, moves: [Move]) -> Bool {
+  every step, move in moves {
+    site.volumes.get(move.to) is some(receiver)
+      and bytes_after(site, moves[..step + 1], move.to) <= receiver.limit.bytes
+      and files_after(site, moves[..step + 1], move.to) <= receiver.limit.files
+  }
+}
+
 spec fn leaves_none_worse(site: Site, moves: [Move]) -> Bool {
   every at, volume in site.volumes {
     bytes_after(site, moves, at) <= max(volume.used.bytes, volume.target.bytes)
@@ -91,7 +108,9 @@ spec fn leaves_none_worse(site: Site, moves: [Move]) -> Bool {
 pub type Plan { pub readonly site: Site, pub readonly moves: List<Move> }
   // Each step takes a group that's free to move, once, to a volume that has room for it by then.
   claim every_step_is_safe(@site, @moves)
-  // The harm that a rebalancer must never do is to crowd a volume, or to add to its crowding.
+  // The harms that a rebalancer must never do are to take a volume over a limit, and to end up
+  // crowding one, or adding to its crowding.
+  claim overfills_no_receiver(@site, @moves)
   claim leaves_none_worse(@site, @moves)
 
 pub fn Plan.checked(site: Site, moves: [Move]) -> Plan? {
@@ -100,11 +119,7 @@ pub fn Plan.checked(site: Site, moves: [Move]) -> Plan? {
 
   var loads = site.loads(), moved = Set<Size>()
   for step, move in moves {
-    invariant every at, load in loads {
-      load.bytes == bytes_after(site, moves[..step], at)
-        and load.files == files_after(site, moves[..step], at)
-    }
-
+    invariant are_loads_after(site, moves[..step], loads)
     invariant every group: Size {
       moved.has(group) == any other in moves[..step] { other.group == group }
     }
@@ -125,12 +140,24 @@ pub fn Plan.checked(site: Site, moves: [Move]) -> Plan? {
 
 // Each volume's load when all the moves have been made.
 pub fn Plan.final_loads(self) -> List<Load> {
+  claim result.size == @site.volumes.size and are_loads_after(@site, @moves, result)
+
   var loads = @site.loads()
-  for move in @moves { @site.make(move, edit loads) }
+  for step, move in @moves {
+    invariant are_loads_after(@site, @moves[..step], loads)
+
+    @site.make(move, edit loads)
+  }
+
   loads
 }
 
 pub fn Plan.relieves_all(self) -> Bool {
+  claim result == every at, volume in @site.volumes {
+    bytes_after(@site, @moves, at) <= volume.target.bytes
+      and files_after(@site, @moves, at) <= volume.target.files
+  }
+
   loads = @final_loads()
   every at, volume in @site.volumes { loads[at].is_within(volume.target) }
 }

@@ -29,6 +29,8 @@ type Search {
 }
 
 pub fn choose(site: Site, steps: Int = usual_steps) -> Choice {
+  claim result.plan.site == site
+
   quick = greedy.plan(site)
   var search = Search {
     site,
