@@ -4,8 +4,8 @@ import ./jobs { Jobs }
 import ./load { Load }
 import ./plan { Group, Site }
 import ./record
-import ./scan { Obstacle }
-import ./ties { Tied }
+import ./scan { Obstacle, Project }
+import ./ties
 import ./volumes { Volume }
 
 pub type Percent = Int where 1 <= it <= 100
@@ -29,8 +29,9 @@ pub fn make(all: [Volume], target: Percent, edit running: Jobs) -> Survey {
     limit = volumes.usable_limit(volume.limit, used, volume.disk_space())
     survey.site.volumes.push(plan.Volume { used, target: percent_of(limit, target), limit })
     for tied in ties.groups(contents[home]) {
-      pin = pin_of(tied, volume, running)
-      projects = tied.projects.map(project => project.name)
+      members = tied.members.map(member => contents[home].projects[member])
+      pin = pin_of(members, volume, running)
+      projects = members.map(project => project.name)
       survey.site.groups.push(Group {
         home,
         size: tied.size,
@@ -53,13 +54,13 @@ fn percent_of(limit: Load, percent: Percent) -> Load {
   }
 }
 
-fn pin_of(tied: Tied, volume: Volume, running: Jobs) -> Pin? {
+fn pin_of(members: [Project], volume: Volume, running: Jobs) -> Pin? {
   // One project's job or obstacle holds the whole group, and nothing else does.
-  claim (result is not none) == any project in tied.projects {
+  claim (result is not none) == any project in members {
     running.is_busy(volume, project.name) or project.obstacle is not none
   }
 
-  for project in tied.projects {
+  for project in members {
     if running.is_busy(volume, project.name) { return :job(project.name) }
     if project.obstacle is some(obstacle) { return :obstacle(obstacle) }
   }

@@ -1,3 +1,5 @@
+import ./scan { Project }
+
 type Position = Int where 0 <= it < 6
 
 fn contents_with(ties: [(Position, Position)]) -> Contents {
@@ -14,7 +16,7 @@ fn contents_with(ties: [(Position, Position)]) -> Contents {
 
 test "ties are followed from one project to the next, and a shared file counts once" {
   found = groups(contents_with([(3, 5), (0, 5), (1, 4)]))
-  expect found.map(group => group.projects.map(project => project.name).join(" "))
+  expect found.map(group => group.members.map(member => "{member}").join(" "))
     == ["0 3 5", "1 4", "2"]
   expect found[0].size == Load { bytes: 203, files: 5 }
 }
@@ -30,6 +32,6 @@ test "two projects are in one group just when a chain of ties joins them" (
   }
 
   found = groups(contents_with(ties))
-  expect found[0].projects.map(project => project.name) == reached.keys().sorted().map(i => "{i}")
+  expect found[0].members.map(member => Int(member)) == reached.keys().sorted()
   expect found.sum(group => group.size.bytes) == 6 + 100 * ties.size
 }
