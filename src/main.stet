@@ -77,6 +77,29 @@ fn rebalance(all: [Volume], target: Percent, take running: Jobs, must_ask: Bool)
 }
 
 fn show_plan(all: [Volume], target: Percent, edit running: Jobs) -> (Survey, Plan) {
+  // The plan is for the site that was found, and it's the one that was shown.
+  claim if succeeds {
+    identical(result.0.volumes, all) and result.1.site == result.0.site
+  }
+
+  claim if succeeds {
+    last survey.make(_, target, _) returned found and identical(found, result.0)
+  }
+
+  claim if succeeds {
+    any preview.text(_, choice) returned shown {
+      choice.plan == result.1 and io.write_stdout(shown) returned _
+    }
+  }
+
+  // It moves no project that's known to have a job.
+  claim if succeeds {
+    every move in result.1.moves {
+      home = all[result.0.site.groups[move.group].home]
+      every name in result.0.details[move.group].projects { not running.is_busy(home, name) }
+    }
+  }
+
   for volume in all {
     top = io.Folder.open_to_read(volume.path)
     if record.stage_on(top) is not none { fail Unfinished { volume: volume.name() } }

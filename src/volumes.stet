@@ -36,6 +36,12 @@ pub fn Volume.name(self) -> Text { @path.display() }
 // The absolute path of something at the top of this volume.
 pub fn Volume.path_of(self, name: Str) -> Text { "{@real_path.trim_suffix("/")}/{name}" }
 
+pub spec fn Volume.was_opened_as(self, top: io.Folder) -> Bool {
+  any io.Folder.open_to_read(path) returned opened {
+    identical(path, @path) and identical(opened, top)
+  }
+}
+
 pub fn Volume.disk_space(self) -> DiskSpace {
   match FileInfo.disk_space(@path) {
     :ok(space) => space
