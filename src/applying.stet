@@ -51,8 +51,30 @@ pub fn recover(all: [Volume]) {
 // Returns whether all of the moves were made. It stops at the first that isn't, since the later
 // ones may rely on the room that it would have made.
 pub fn apply(found: Survey, chosen: Plan, take running: Jobs) -> Bool {
+  proved require chosen.site == found.site
+
+  // The moves are the plan's own, in its order, and each waits for those before it to finish.
+  claim before Mover.move(_, projects, from, to) {
+    chosen.moves.get(Mover.move.calls.size) is some(move)
+      and projects == found.details[move.group].projects
+      and from == chosen.site.groups[move.group].home
+      and to == move.to
+      and has_only_finished_moves()
+  }
+
+  // They're made on the volumes that were surveyed, with the same job lists.
+  claim before Mover.move(mover, _, _, _) {
+    identical(mover.volumes, found.volumes) and identical(mover.jobs.source, running.source)
+  }
+
+  claim if succeeds {
+    result == (Mover.move.calls.size == chosen.moves.size and has_only_finished_moves())
+  }
+
   var mover = Mover(found.volumes, running)
   for at, move in chosen.moves {
+    invariant Mover.move.calls.size == at and has_only_finished_moves()
+
     (group, projects) = (found.site.groups[move.group], found.details[move.group].projects)
     (step, names) = (at + 1, preview.names(projects))
     io.write_stdout(
@@ -76,6 +98,10 @@ pub fn apply(found: Survey, chosen: Plan, take running: Jobs) -> Bool {
 
   io.write_stdout("Done.\n")
   true
+}
+
+spec fn has_only_finished_moves() -> Bool {
+  Mover.move never failed and every Mover.move returned moved { moved.ending is :finished }
 }
 
 fn report_kept(ending: Ending) {

@@ -14,6 +14,7 @@ import ./switching
 import ./volumes { Volume }
 
 // The steps that change a project are only reached through the functions whose claims guard them.
+claim never uses applying.apply except [rebalance]
 claim never uses moving.Mover.move except [applying.apply]
 claim never uses switching.begin except [moving.Mover.move]
 claim never uses switching.Switch.commit except [moving.Mover.move]
@@ -46,7 +47,7 @@ fn run(given: Options) -> Outcome {
   claim before rebalance(_, _, _, must_ask) { must_ask or given.yes }
 
   // Every list that the operator gave is among those that are read.
-  claim before survey.make(_, _, running) { identical(running.source, given.job_source()) }
+  claim before Jobs.refresh(running, _) { identical(running.source, given.job_source()) }
 
   // No other program is run.
   claim before jobs.output_of(program) {
@@ -65,6 +66,14 @@ fn run(given: Options) -> Outcome {
 
 fn rebalance(all: [Volume], target: Percent, take running: Jobs, must_ask: Bool) -> Outcome {
   claim before applying.apply(_, _, _) { not must_ask or confirm returned true }
+
+  // It's the plan that was shown that's applied, once.
+  claim applying.apply.calls.size <= 1 and show_plan.calls.size <= 1
+  claim before applying.apply(found, chosen, _) {
+    last show_plan returned shown and identical(shown, (found, chosen))
+  }
+
+  claim before confirm { show_plan returned _ }
 
   _locks = all.map(applying.lock)
   applying.recover(all)

@@ -35,7 +35,11 @@ pub Refusal is Shown {
 // moves from counting a huge volume for each one.
 type Count { used: Load, expires: MonotonicTime }
 
-pub type Mover { volumes: List<Volume>, jobs: Jobs, counts: Map<Size, Count> = Map() }
+pub type Mover {
+  pub readonly volumes: List<Volume>,
+  pub readonly jobs: Jobs,
+  counts: Map<Size, Count> = Map(),
+}
 
 pub fn Mover.new(all: [Volume], take running: Jobs) -> Mover {
   Mover { volumes: all, jobs: running }
