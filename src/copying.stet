@@ -14,6 +14,10 @@ pub fn Side.open(volume: Volume, folders: [Text]) -> Side {
   Side { volume, top: io.Folder.open_to_edit(volume.path), folders }
 }
 
+pub spec fn Side.is_on(self, volume: Volume) -> Bool {
+  identical(@volume, volume) and volume.was_opened_as(@top)
+}
+
 // Makes a durable copy of what's listed. It writes no more than that, even if the originals grow.
 pub fn copy_group(listed: Manifest, from: Side, to: Side) {
   for entry in listed.entries {

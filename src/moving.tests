@@ -67,6 +67,13 @@ test "a recent count includes what has been sent since, and is checked before a 
   expect steps.reserve(1, Load { bytes: 400 })
 }
 
+test "a count that has expired isn't used" {
+  var steps = mover()
+  steps.counts[1] = Count { used: Load {}, expires: Clock.monotonic() }
+  put("/b/theirs", "x".repeat(600))
+  expect not steps.reserve(1, Load { bytes: 600 })
+}
+
 test "a project with a file that's open for writing stays" {
   var steps = mover()
   still_open = io.open_to_write("/a/q/y")

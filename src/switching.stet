@@ -11,7 +11,13 @@ import ./trees
 import ./verifying
 import ./volumes { Volume }
 
-pub type Switch { record: Record, source: Volume, receiver: Volume, from: io.Folder, to: io.Folder }
+pub type Switch {
+  pub readonly record: Record,
+  source: Volume,
+  receiver: Volume,
+  from: io.Folder,
+  to: io.Folder,
+}
 
 // How a move ended. The originals are kept, at these paths, if they may have something that their
 // copies lack.

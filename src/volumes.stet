@@ -37,9 +37,10 @@ pub fn Volume.name(self) -> Text { @path.display() }
 pub fn Volume.path_of(self, name: Str) -> Text { "{@real_path.trim_suffix("/")}/{name}" }
 
 pub spec fn Volume.was_opened_as(self, top: io.Folder) -> Bool {
-  any io.Folder.open_to_read(path) returned opened {
-    identical(path, @path) and identical(opened, top)
-  }
+  (any io.Folder.open_to_read(path) returned opened { identical((path, opened), (@path, top)) })
+    or (any io.Folder.open_to_edit(path) returned opened {
+      identical((path, opened), (@path, top))
+    })
 }
 
 pub fn Volume.disk_space(self) -> DiskSpace {
