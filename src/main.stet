@@ -1,7 +1,9 @@
 // rebalance: relieves crowded volumes by moving project folders between them.
 import cli
 import io
+import unix { FileControl }
 import ./applying
+import ./copying
 import ./jobs { Jobs }
 import ./moving
 import ./options { Options }
@@ -18,10 +20,53 @@ claim never uses applying.apply except [rebalance]
 claim never uses moving.Mover.move except [applying.apply]
 claim never uses switching.begin except [moving.Mover.move]
 claim never uses switching.Switch.commit except [moving.Mover.move]
+claim never uses switching.Switch.finish except [moving.Mover.move]
+claim never uses copying.copy_group except [moving.Mover.move]
+claim never uses switching.Switch.finish_after_crash except [switching.recover]
+claim never uses switching.Switch.undo except [switching.recover]
 
+// The same goes for each step on the way to removing the originals.
 claim never uses switching.Switch.discard_originals except [
   switching.Switch.finish,
   switching.Switch.finish_after_crash,
+]
+
+claim never uses record.advance except [switching.Switch.commit, switching.Switch.discard_originals]
+
+claim never uses switching.Switch.clear except [
+  switching.Switch.discard_originals,
+  switching.recover,
+]
+
+claim never uses switching.remove_folder except [switching.Switch.clear, switching.Switch.undo]
+
+// Nothing else changes a file. Of these, only the last three remove one.
+claim never uses files except [
+  files.read,
+  jobs.output_of,
+  io.Folder.open_to_edit,
+  io.Folder.lock,
+  io.Folder.sync,
+  io.Folder.rename_new,
+  copying.copy_group,
+  copying.make_link,
+  record.create,
+  record.advance,
+  record.remove,
+  record.remove_draft,
+  switching.remove_folder,
+]
+
+claim never uses FileControl.remove_in except [
+  record.remove,
+  record.remove_draft,
+  switching.remove_folder,
+]
+
+claim never uses FileControl.remove_folder_in except [
+  record.remove,
+  record.remove_draft,
+  switching.remove_folder,
 ]
 
 claim never uses programs except [jobs.output_of]

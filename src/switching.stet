@@ -32,6 +32,14 @@ pub UnknownSource is Shown {
 }
 
 pub fn begin(source: Volume, receiver: Volume, projects: [Text]) -> Switch {
+  claim if succeeds {
+    identical((result.source, result.receiver), (source, receiver))
+      and source.was_opened_as(result.from)
+      and receiver.was_opened_as(result.to)
+      and result.record.from == source.real_path
+      and result.record.names() == projects
+  }
+
   (from, to) = (io.Folder.open_to_edit(source.path), io.Folder.open_to_edit(receiver.path))
   Switch { record: record.create(source, projects, to), source, receiver, from, to }
 }
@@ -46,6 +54,8 @@ pub fn Switch.new_paths(self) -> List<Text> {
 // Makes the copies the real projects. The old paths lead nowhere for a moment, so Ctrl-C is held
 // off.
 pub fn Switch.commit(self) {
+  claim before record.advance(_, was, now) { was is :copying and now is :committed }
+
   for name in @record.new_names() {
     if @to.exists(name) { fail @to.error(name, :exists) }
   }
@@ -88,7 +98,12 @@ fn Switch.link_old_paths(self) {
 // Ends a committed move. `listed` is what was copied and verified.
 pub fn Switch.finish(self, listed: Manifest) -> Ending {
   // Something that had a project open may have written to it since the last look.
-  claim before Switch.discard_originals(_) { last Manifest.is_unchanged_in returned true }
+  claim before Switch.discard_originals(switch) {
+    identical(switch, self)
+      and last manifest.list(top, @record.aside_names()) returned later
+      and identical(top, @from)
+      and last Manifest.is_unchanged_in(listed, later, _) returned true
+  }
 
   later = manifest.list(@from, @record.aside_names())
   if listed.is_unchanged_in(later, was_renamed: true) {
@@ -100,7 +115,19 @@ pub fn Switch.finish(self, listed: Manifest) -> Ending {
 
 // What the interrupted run knew is lost, so the copies are verified again.
 fn Switch.finish_after_crash(self) -> Ending {
-  claim before Switch.discard_originals(_) { verifying.verify returned _ }
+  claim before Switch.discard_originals(switch) {
+    identical(switch, self) and verifying.verify returned _
+  }
+
+  claim before verifying.verify(listed, originals, copies) {
+    originals.is_on(@source)
+      and originals.folders == @record.aside_names()
+      and copies.is_on(@receiver)
+      and copies.folders == @record.new_names()
+      and last manifest.list(top, originals.folders) returned found
+      and identical(top, @from)
+      and found == listed
+  }
 
   @publish()
   originals = Side.open(@source, @record.aside_names())
@@ -120,17 +147,31 @@ fn Switch.finish_after_crash(self) -> Ending {
 }
 
 fn Switch.keep_originals(self) -> Ending {
+  claim before record.remove(_, _) { Switch.link_old_paths returned _ }
+
   @link_old_paths()
   record.remove(@to, :committed)
   :finished_keeping(@record.aside_names().map(name => @source.path_of(name)))
 }
 
 fn Switch.discard_originals(self) -> Ending {
+  // A crash from here on leaves a record that says that the originals may be incomplete.
+  claim before Switch.clear(switch) {
+    identical(switch, self) and record.advance(_, :committed, :clearing) returned _
+  }
+
   record.advance(@to, :committed, :clearing)
   @clear()
 }
 
 fn Switch.clear(self) -> Ending {
+  // It only removes this move's originals, and keeps the record until the old paths have links.
+  claim before remove_folder(top, name) {
+    identical(top, @from) and any aside in @record.aside_names() { aside == name }
+  }
+
+  claim before record.remove(_, _) { Switch.link_old_paths returned _ }
+
   for aside in @record.aside_names() { remove_folder(@from, aside) }
   @link_old_paths()
   record.remove(@to, :clearing)
@@ -138,6 +179,11 @@ fn Switch.clear(self) -> Ending {
 }
 
 fn Switch.undo(self) -> Ending {
+  // It only removes this move's copies.
+  claim before remove_folder(top, name) {
+    identical(top, @to) and any hidden in @record.copy_names() { hidden == name }
+  }
+
   for i, aside in @record.aside_names() {
     if @from.exists(aside) {
       @from.rename_new(aside, @record.projects[i].name, durable: false)
@@ -153,6 +199,14 @@ fn Switch.undo(self) -> Ending {
 
 // Finishes or undoes the move to this volume, if one was left unfinished.
 pub fn recover(receiver: Volume, all: [Volume]) -> Recovery? {
+  // The stage that was saved decides. So originals are only removed here if an earlier run marked
+  // them for it, and copies only if the move was never committed.
+  claim before Switch.undo(switch) { is_resumed(switch, receiver, :copying) }
+  claim before Switch.finish_after_crash(switch) { is_resumed(switch, receiver, :committed) }
+  claim before Switch.clear(switch) {
+    record.advance(_, :committed, :clearing) returned _ or is_resumed(switch, receiver, :clearing)
+  }
+
   to = io.Folder.open_to_edit(receiver.path)
   record.remove_draft(to)
   to.sync()  // The record's last change, even its removal, may not have been saved yet.
@@ -172,8 +226,22 @@ pub fn recover(receiver: Volume, all: [Volume]) -> Recovery? {
   Recovery { projects: found.names(), ending }
 }
 
+spec fn is_resumed(switch: Switch, receiver: Volume, stage: Stage) -> Bool {
+  last record.stage_on(top) returned some(saved)
+    and saved == stage
+    and identical(top, switch.to)
+    and last record.read(_, stage) returned found
+    and found == switch.record
+    and identical(switch.receiver, receiver)
+    and receiver.was_opened_as(switch.to)
+    and switch.source.real_path == found.from
+    and switch.source.was_opened_as(switch.from)
+}
+
 // Anyone but root has to make read-only folders writable before emptying them.
 fn remove_folder(volume: io.Folder, name: Str) {
+  claim before io.Folder.remove_tree(top, path, _) { identical(top, volume) and path == name }
+
   volume.remove_tree(name, durable: false) catch io.Error { reason: :denied, .. } {
     top = volume.subfolder(name)
     file_details.set_metadata(top, mode: 0o700)
