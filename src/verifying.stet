@@ -23,6 +23,29 @@ pub Mismatch is Shown {
 }
 
 pub fn verify(listed: Manifest, from: Side, to: Side) {
+  // The copy has the same names, and those that shared a stored file still do.
+  claim if succeeds {
+    last manifest.list(top, to.folders) returned copied
+      and identical(top, to.top)
+      and copied.entries.size == listed.entries.size
+      and every at, entry in listed.entries {
+        made = copied.entries[at]
+        (made.project, made.below) == (entry.project, entry.below)
+          and made.same_file_as == entry.same_file_as
+          and made.found.kind == entry.found.kind
+          and (entry.found.kind is not :file or made.found.size == entry.found.size)
+      }
+  }
+
+  // No entry's contents go unchecked.
+  claim if succeeds {
+    every entry in listed.entries { stored_difference(entry, _, _) returned none }
+  }
+
+  claim before stored_difference(_, originals, copies) {
+    identical(originals, from) and identical(copies, to)
+  }
+
   copied = manifest.list(to.top, to.folders)
   if copied.entries.size != listed.entries.size {
     fail Mismatch { path: from.top.name_of(from.folders[0]), aspect: :names }
@@ -53,6 +76,18 @@ fn has_same_metadata(original: Metadata, made: Metadata) -> Bool {
 }
 
 fn stored_difference(entry: Entry, from: Side, to: Side) -> Aspect? {
+  // A stored file's first name only passes if the original and the copy were compared in full.
+  claim if succeeds
+      and result is none
+      and entry.found.kind is :file
+      and entry.same_file_as is none {
+    has_same_contents(_, _, entry.found.size) returned true
+  }
+
+  claim before has_same_contents(original, made, _) {
+    was_opened(original, from, entry) and was_opened(made, to, entry)
+  }
+
   if entry.same_file_as is not none { return none }
   (from_path, to_path) = (entry.path(from.folders), entry.path(to.folders))
   if entry.found.kind is :link {
@@ -70,6 +105,12 @@ fn stored_difference(entry: Entry, from: Side, to: Side) -> Aspect? {
 
   wanted = attributes.of(original, from.top.name_of(from_path))
   if attributes.of(made, to.top.name_of(to_path)) == wanted { none } else { :attributes }
+}
+
+spec fn was_opened(file: io.File, side: Side, entry: Entry) -> Bool {
+  any io.Folder.open(top, path) returned opened {
+    identical(top, side.top) and path == entry.path(side.folders) and identical(opened, file)
+  }
 }
 
 fn has_same_contents(original: io.File, made: io.File, size: Int) -> Bool {
