@@ -41,6 +41,7 @@ SPEC.md leaves these open. Each has the answer that the program gives today.
 
 ### Moving
 - A step is refused if the receiver's disk hasn't room for it with 4 KiB to spare for each file, or if a file is known to be open for writing, or if a project changes while it's copied.
+- A step waits up to two seconds before verifying files that have only just changed, since a second write in the same tick of the disk's clock would go unnoticed. That relies on this machine's clock being less than a second ahead of the file server's.
 - A project whose name is taken on the receiver gets a number there, as in `ocean.2`. The link at its old path is absolute, and belongs to whoever ran the move.
 - A relative symbolic link that climbs out of its project becomes an absolute one to the same place. Other links are copied as they are.
 - A copy keeps `user.` attributes, POSIX ACLs and capabilities. It doesn't keep NFSv4 ACLs, SELinux labels, striping, project IDs or access times. Long runs of zeros become holes.

@@ -7,6 +7,9 @@ import unix { Metadata }
 import ./load { Load, max_amount }
 import ./trees
 
+// Some disks only keep whole seconds, and their clocks lag a little.
+const settling_seconds = 2
+
 pub data Entry {
   project: Size,
   below: Text,  // such as "/runs/out.dat", or "" for the project's own folder
@@ -141,6 +144,24 @@ spec fn names_of(entries: [Entry], first: Int) -> Int {
   last = entries.last() else return 0
   names_of(entries[..entries.size - 1], first)
     + if (last.same_file_as else entries.size - 1) == first { 1 } else { 0 }
+}
+
+// A write in the same tick of the disk's clock as the one before it leaves no trace in a listing.
+// Returns how long it will be until a write to any of these entries would.
+pub fn Manifest.time_to_settle(self, now: Moment) -> Duration {
+  claim 0 <= result.seconds() <= 2
+
+  // A time that's in the future comes from a clock that's ahead, and gets the longest wait.
+  claim every entry in @entries {
+    now.seconds() + result.seconds() >= min(entry.found.changed.seconds, now.seconds()) + 2
+  }
+
+  var newest = now.seconds() - settling_seconds
+  for entry in @entries {
+    newest = max(newest, min(entry.found.changed.seconds, now.seconds()))
+  }
+
+  Duration.from_seconds(newest + settling_seconds - now.seconds())
 }
 
 // Whether nothing changed between this listing and a later one. Renaming a project's folder marks

@@ -1,4 +1,5 @@
 import system { FakeDisk }
+import tasks
 import ./disks { hard_link, put, symlink }
 
 with Fs, Disk, FileInfo, FileControl = FakeDisk.new()
@@ -48,6 +49,27 @@ test "any change is noticed" {
   }
 
   expect not before.is_unchanged_in(listed(["p", "q"]), was_renamed: each(false, true))
+}
+
+test "once a listing has settled, a write is noticed although its time is put back" {
+  make_tied_projects()
+  before = listed(["p", "q"])
+  expect tasks.sleep(before.time_to_settle(Clock.now())) is :woke
+  io.open_to_write("/a/q/y").write_at(0, "9")
+  file_details.set_metadata(
+    io.Folder.open_to_edit("/a"),
+    "q/y",
+    modified: before.entries[4].found.modified,
+  )
+
+  expect not before.is_unchanged_in(listed(["p", "q"]), was_renamed: each(false, true))
+}
+
+test "only files that have just changed, or that seem to be from the future, are waited for" {
+  make_tied_projects()
+  (both, now) = (listed(["p", "q"]), Clock.now())
+  expect [-1h, 0s, 1s, 2s, 1h].map(later => both.time_to_settle(now + later))
+    == [2s, 2s, 1s, 0s, 0s]
 }
 
 test "a project can be renamed without counting as changed" {

@@ -2,6 +2,7 @@
 // the jobs, the ties and the room again.
 import file_details
 import io
+import tasks
 import unix { DiskSpace }
 import ./copying { Side }
 import ./jobs { Jobs }
@@ -76,12 +77,13 @@ pub fn Mover.move(edit self, projects: [Text], from: Size, to: Size) -> Moved {
       and any switching.begin returned switch { copies.folders == switch.record.copy_names() }
   }
 
-  // It's that copy which is verified.
+  // It's that copy which is verified, once any later write to the originals would be noticed.
   claim before verifying.verify(listed, originals, copies) {
     last copying.copy_group(listed, copied_from, copied_to) returned _
       and identical(originals, copied_from)
       and copies.is_on(copied_to.volume)
       and copies.folders == copied_to.folders
+      and wait_to_settle(listed, _) returned _
   }
 
   // It only switches if, since the verification, the same projects were found to have no writer, no
@@ -124,6 +126,8 @@ pub fn Mover.move(edit self, projects: [Text], from: Size, to: Size) -> Moved {
 
   switch = switching.begin(source, receiver, projects)
   copying.copy_group(listed, originals, switch.copies())
+
+  wait_to_settle(listed, originals)
   verifying.verify(listed, originals, switch.copies())
 
   // The slowest checks come first, so that the job list is as fresh as it can be.
@@ -133,6 +137,13 @@ pub fn Mover.move(edit self, projects: [Text], from: Size, to: Size) -> Moved {
 
   switch.commit()
   Moved { new_paths: switch.new_paths(), ending: switch.finish(listed) }
+}
+
+// A write before this returns is found by verifying, and one after it by listing again.
+fn wait_to_settle(listed: Manifest, originals: Side) {
+  if tasks.sleep(listed.time_to_settle(Clock.now())) is not :woke {
+    fail originals.top.error("", :canceled)
+  }
 }
 
 spec fn found_no_job(source: Volume, projects: [Text]) -> Bool {

@@ -24,6 +24,15 @@ test "a group moves" {
   expect io.is_same_file("/a/p/x", "/b/q/y")
 }
 
+test "a move waits for files that have just changed, and only for those" {
+  var steps = mover()
+  is_recent = each(true, false)
+  if not is_recent { _ = tasks.sleep(1m) }
+  started = Clock.monotonic()
+  expect steps.move(["p", "q"], 0, 1).ending == :finished
+  expect (Clock.monotonic() - started >= 2s) == is_recent
+}
+
 test "a job or a tie that's new since the plan stops the move before it writes anything" {
   var steps = mover()
   if each(true, false) {
