@@ -303,6 +303,25 @@ test "a write at any moment is kept, at the old path or in an original that's re
   })
 }
 
+test "a hard link that's made at any moment still shares its file, or is reported" with scenarios {
+  with_one_move(() => {
+    (result, was_linked) = move_with(each(1..=operation_count), () => {
+      // Once the old path is gone or leads to another disk, no link can be made.
+      if file_details.metadata("/a/q", follow: false)?.kind != :folder { return false }
+      hard_link("/a/q/z", "/a/r/z")
+      true
+    })
+
+    if not was_linked { return }
+    if top_names().first_where(name => name.ends_with("-old-1")) is some(kept) {
+      expect result.exit_code == 1 and result.stderr.contains(kept)
+    } else {
+      expect_intact_on("/a")
+      expect main_host().run_function(() => io.is_same_file("/a/q/z", "/a/r/z"))
+    }
+  })
+}
+
 // A copy's own folder is private until the rest of it is there.
 fn has_finished_copying() -> Bool {
   io.list("/b").any(entry => {
