@@ -46,6 +46,13 @@ test "a job or a tie that's new since the plan stops the move before it writes a
   expect io.list_names("/b").is_empty()
 }
 
+test "a project that has become a mount point since the plan stays" {
+  var steps = mover()
+  put("/a/r/x", "")
+  Fs.mount("/a/r")
+  expect steps.move(["r"], 0, 1) fails Refusal.obstacle("/a/r")
+}
+
 test "a move may fill the receiver to either limit, but not past it" {
   var steps = mover()
   needs = record.room_for(steps.volumes[0], ["p", "q"]).plus(Load { bytes: 500, files: 3 })
