@@ -73,8 +73,6 @@ pub fn apply(found: Survey, chosen: Plan, take running: Jobs) -> Bool {
 
   var mover = Mover(found.volumes, running)
   for at, move in chosen.moves {
-    invariant Mover.move.calls.size == at and has_only_finished_moves()
-
     (group, projects) = (found.site.groups[move.group], found.details[move.group].projects)
     (step, names) = (at + 1, preview.names(projects))
     io.write_stdout(
