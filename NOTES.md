@@ -8,6 +8,7 @@ SPEC.md leaves these open. Each has the answer that the program gives today.
 - **What's a byte?** A regular file counts once for its length, however many names it has. Blocks, holes and compression aren't counted, so a limit that stands for a block quota needs some margin.
 - **How is a running job known?** The operator lists the jobs' folders, in a file or by a program. Nothing can stop a job from starting just after the last look at that list, so a site that needs certainty should also hold its queue.
 - **What about others who write to a receiver?** Its room is checked as each step begins. What they add while the step is copying isn't seen until a later one.
+- **What about a hard link that's made during a switch?** Nothing can stop one from being made just after the last look. It shares the original and not the copy, so the originals are kept and reported, and the run stops.
 
 ## Rules that always hold
 1. No step pushes a receiving volume over its byte limit or its file limit.
@@ -35,9 +36,9 @@ SPEC.md leaves these open. Each has the answer that the program gives today.
 
 ### Jobs
 - A job program that's on one of the volumes is refused, since a user could have changed it.
-- A job's path holds every project that it passes through, with links followed. A name holds that project on every volume, and whatever a link of that name leads to.
+- A job's path holds every project that it passes through, with links followed, even if its end is missing. A name holds that project on every volume, and whatever a link of that name leads to.
 - A project that has had a job stays put for the rest of the run.
-- A name that's on no volume gets a warning. A relative path, a path that can't be examined, or a job program that fails or takes over five minutes stops the run.
+- A name that's on no volume gets a warning. A relative path, a path that can't be examined, a list that can't be read, or a job program that fails or takes over five minutes stops the run.
 
 ### Moving
 - A step is refused if the receiver's disk hasn't room for it with 4 KiB to spare for each file, or if a file is known to be open for writing, or if a project changes while it's copied.
