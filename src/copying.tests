@@ -90,3 +90,14 @@ test "a symbolic link leads where it did" {
   copy_p_and_q(() => {})
   expect file_details.link_target("/b/p2/runs/link") == link.copied.bytes
 }
+
+test "a link that climbs from another link's end leads where it did" {
+  put("/a/p/releases/v1/run", "")
+  put("/a/p/shared/conf", "mine")
+  put("/a/shared/conf", "someone else's")
+  top = io.Folder.open_to_edit("/a")
+  make_link(top, "p/current", "releases/v1")
+  make_link(top, "p/conf", "current/../../shared/conf")
+  copy_p_and_q(() => {})
+  expect io.read_text("/b/p2/conf") == "mine"
+}
