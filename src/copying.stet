@@ -4,6 +4,7 @@ import io
 import system
 import unix { FileControl, Metadata }
 import ./attributes
+import ./links
 import ./manifest { Entry, Manifest }
 import ./volumes { Volume }
 
@@ -129,28 +130,10 @@ pub fn make_link(top: io.Folder, path: Str, target: Str) {
   })
 }
 
-pub fn link_target(top: io.Folder, path: Str) -> Text {
-  system.decode_file_name(file_details.link_target_in(top, path))
-}
-
 // What the copy of a symbolic link should hold. A relative link that climbs out of its project
 // would lead somewhere else from another volume, so it becomes an absolute one.
 pub fn new_link_target(entry: Entry, from: Side) -> Text {
-  target = link_target(from.top, entry.path(from.folders))
-  rest = path_from_volume(target, depth: entry.below.count("/")) else return target
-  from.volume.path_of(rest)
-}
-
-// If a link that's `depth` folders down climbs to the top of its volume, returns the rest of its
-// way.
-fn path_from_volume(target: Str, depth: Int) -> Text? {
-  if target.starts_with("/") { return none }
-  names = target.split('/').list()
-  var level = depth
-  for at, name in names {
-    if name == ".." { level -= 1 } else if name is not "" | "." { level += 1 }
-    if level == 0 { return names[at + 1..].join("/") }
-  }
-
-  none
+  path = entry.path(from.folders)
+  way = links.way_from_volume(from.top, path) else return links.target_of(from.top, path)
+  from.volume.path_of(way)
 }

@@ -81,6 +81,7 @@ table Link        | target: Str         | copied: Str {
   roundabout      | "./x/../../../p/y"  | "/a/p/y"
   volume_top      | "../.."             | "/a/"
   above_volume    | "../../../c"        | "/a/../c"
+  loop_of_links   | "link/../../.."     | "link/../../.."
 }
 
 test "a symbolic link leads where it did" {
@@ -100,4 +101,12 @@ test "a link that climbs from another link's end leads where it did" {
   make_link(top, "p/conf", "current/../../shared/conf")
   copy_p_and_q(() => {})
   expect io.read_text("/b/p2/conf") == "mine"
+}
+
+test "a link is copied although a name in it is too long for any file" {
+  io.make_folders("/a/p")
+  target = "{"n".repeat(300)}/.."
+  make_link(io.Folder.open_to_edit("/a"), "p/link", target)
+  copy_p_and_q(() => {})
+  expect file_details.link_target("/b/p2/link") == target.bytes
 }

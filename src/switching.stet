@@ -5,6 +5,7 @@ import io
 import sockets
 import system
 import ./copying { Side }
+import ./links
 import ./manifest { Manifest }
 import ./record { Record, Stage }
 import ./trees
@@ -88,7 +89,7 @@ fn Switch.link_old_paths(self) {
   for project in @record.projects {
     target = @receiver.path_of(project.new_name)
     is_link = @from.stat(project.name)?.kind == :link
-    if is_link and copying.link_target(@from, project.name) == target { continue }
+    if is_link and links.target_of(@from, project.name) == target { continue }
     copying.make_link(@from, project.name, target)
   }
 

@@ -3,6 +3,7 @@ import io
 import unix { Metadata }
 import ./attributes
 import ./copying { Side }
+import ./links
 import ./manifest { Entry, Manifest }
 import ./trees
 
@@ -91,7 +92,7 @@ fn stored_difference(entry: Entry, from: Side, to: Side) -> Aspect? {
   if entry.same_file_as is not none { return none }
   (from_path, to_path) = (entry.path(from.folders), entry.path(to.folders))
   if entry.found.kind is :link {
-    is_same = copying.link_target(to.top, to_path) == copying.new_link_target(entry, from)
+    is_same = links.target_of(to.top, to_path) == copying.new_link_target(entry, from)
     return if is_same { none } else { :contents }
   }
 
