@@ -370,3 +370,21 @@ test "a move that can't be completed holds up every run until it can" with scena
     expect_intact_on("/b")
   })
 }
+
+test "a project stays if a link's two names would need different copies" with scenarios {
+  with_one_move(() => {
+    main_host().run_function(() => {
+      // This is what `cp -al work backup/monday/` leaves.
+      put("/a/ref/genome", "right")
+      put("/b/ref/genome", "wrong")
+      io.make_folders("/a/p/work")
+      copying.make_link(io.Folder.open_to_edit("/a"), "p/work/genome", "../../ref/genome")
+      hard_link("/a/p/work/genome", "/a/p/backup/monday/work/genome")
+    })
+
+    result = run_command("--volume /a 2000 50 --volume /b 3000 50 --jobs jobs --apply --yes")
+    expect main_host().run_function(() => io.read_text("/a/p/work/genome")) == "right"
+    expect result.exit_code == 3
+    expect result.stdout.contains("/a  p + q: p/work/genome is a symbolic link with another name")
+  })
+}
