@@ -96,3 +96,10 @@ test "a project with a file that's open for writing stays" {
   expect steps.move(["p", "q"], 0, 1) fails Refusal.open_for_writing("/a/p/x")
   still_open.close()
 }
+
+test "a link that has been given a name at another depth since the plan stops the move" {
+  var steps = mover()
+  copying.make_link(io.Folder.open_to_edit("/a"), "p/link", "../r")
+  hard_link("/a/p/link", "/a/q/deeper/link")
+  expect steps.move(["p", "q"], 0, 1) fails verifying.Mismatch { path: "/a/q/deeper/link", .. }
+}

@@ -91,6 +91,8 @@ fn reason(pin: Pin) -> Text {
     :obstacle(:linked_outside(path)) => "{path} has a hard link outside this volume's projects"
     :obstacle(:special_file(path)) => "{path} is a pipe, a socket or a device"
     :obstacle(:mount_point(path)) => "{path} is on another disk"
+    :obstacle(:divided_link(path)) =>
+      "{path} is a symbolic link with another name, and no copy would suit both"
   }
 }
 

@@ -3,11 +3,16 @@ import file_details
 import io
 import system
 import unix { Metadata }
+import ./links
 import ./load { Load, max_amount }
 import ./trees
 
 // Why a project can't be moved. Each has a path, from the top of the volume, that shows it.
-pub type Obstacle = linked_outside(Text) | special_file(Text) | mount_point(Text)
+pub type Obstacle =
+  | linked_outside(Text)
+  | special_file(Text)
+  | mount_point(Text)
+  | divided_link(Text)  // a symbolic link whose names would need different copies
 
 // `unshared` leaves out the stored files that have more than one name.
 pub data Project { name: Text, unshared: Load = Load {}, obstacle: Obstacle? = none }
@@ -29,6 +34,7 @@ type Tally {
   projects: List<Project> = [],
   current: Size? = none,  // the project that the walk is in
   shared_by_inode: Map<Int, SharedFile> = Map(),
+  ways_by_inode: Map<Int, Text?> = Map(),  // for each symbolic link that has several names
 }
 
 pub fn volume(top: io.Folder) -> Contents {
@@ -39,6 +45,9 @@ pub fn volume(top: io.Folder) -> Contents {
     }
 
     tally.add(path, entry)
+    if entry.kind is :link and trees.has_several_names(entry) and tally.current is not none {
+      tally.add_shared_link(top, system.decode_file_name(path), entry.inode)
+    }
   })
 
   tally.into_contents()
@@ -76,6 +85,12 @@ fn Tally.add_shared(edit self, path: [u8], entry: Metadata, size: Load) {
   if file.holders.is_empty() { file.path = system.decode_file_name(path) }
   if file.holders.last() != holder { file.holders.push(holder) }
   file.names_in_projects += 1
+}
+
+// A link that climbs out of its project is rewritten, and its one copy has to suit all its names.
+fn Tally.add_shared_link(edit self, top: io.Folder, path: Str, inode: Int) {
+  way = links.way_from_volume(top, path) catch io.Error { reason: :missing, .. } { return }
+  if @ways_by_inode.get_or_insert(inode, way) != way { @block(:divided_link(path)) }
 }
 
 fn Tally.block(edit self, take obstacle: Obstacle) {

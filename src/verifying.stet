@@ -89,13 +89,14 @@ fn stored_difference(entry: Entry, from: Side, to: Side) -> Aspect? {
     was_opened(original, from, entry) and was_opened(made, to, entry)
   }
 
-  if entry.same_file_as is not none { return none }
   (from_path, to_path) = (entry.path(from.folders), entry.path(to.folders))
   if entry.found.kind is :link {
     is_same = links.target_of(to.top, to_path) == copying.new_link_target(entry, from)
     return if is_same { none } else { :contents }
   }
 
+  // Unlike a link, a file is the same by any of its names.
+  if entry.same_file_as is not none { return none }
   (original, made) = if entry.found.kind is :folder {
     (from.top.subfolder(from_path).into_handle(), to.top.subfolder(to_path).into_handle())
   } else {
