@@ -62,6 +62,25 @@ test "originals that are written to after the commit are kept" {
   expect io.real_path("/a/q") == "/b/q"
 }
 
+test "originals are kept while a file is still open for writing" {
+  (switch, listed) = copied()
+  still_open = io.open_to_write("/a/q/y")
+  switch.commit()
+  ending: Ending? = if each(true, false) { switch.finish(listed) } else { ending_of_recovery() }
+  still_open.add(" and more")
+  some(:finished_keeping([_, kept])) = ending else panic("the originals weren't kept")
+  expect io.read_text(system.any_path("{kept}/y")) == "data and more"
+}
+
+test "originals are kept if they got a hard link just before the commit" {
+  (switch, listed) = copied()
+  hard_link("/a/q/y", "/a/r/z")
+  switch.commit()
+  ending: Ending? = if each(true, false) { switch.finish(listed) } else { ending_of_recovery() }
+  some(:finished_keeping([_, kept])) = ending else panic("the originals weren't kept")
+  expect io.is_same_file(system.any_path("{kept}/y"), "/a/r/z")
+}
+
 test "originals are kept if their copies are damaged before the recovery" {
   (switch, _) = copied()
   switch.commit()
