@@ -2,7 +2,6 @@
 // the jobs, the ties and the room again.
 import file_details
 import io
-import tasks
 import unix { DiskSpace }
 import ./copying { Side }
 import ./jobs { Jobs }
@@ -14,6 +13,7 @@ import ./scan
 import ./switching { Ending }
 import ./verifying
 import ./volumes { Volume }
+import ./writers { first_being_written, wait_to_settle }
 
 // A disk stores a file in whole blocks, which are usually this large.
 const block_bytes = 4_096
@@ -139,13 +139,6 @@ pub fn Mover.move(edit self, projects: [Text], from: Size, to: Size) -> Moved {
   Moved { new_paths: switch.new_paths(), ending: switch.finish(listed) }
 }
 
-// A write before this returns is found by verifying, and one after it by listing again.
-fn wait_to_settle(listed: Manifest, originals: Side) {
-  if tasks.sleep(listed.time_to_settle(Clock.now())) is not :woke {
-    fail originals.top.error("", :canceled)
-  }
-}
-
 spec fn found_no_job(source: Volume, projects: [Text]) -> Bool {
   last Mover.has_job(_, volume, projects) returned false and identical(volume, source)
 }
@@ -239,15 +232,4 @@ fn Mover.recount(edit self, volume: Size) -> Load {
   ended = Clock.monotonic()
   @counts[volume] = Count { used, expires: ended + (ended - started) }
   used
-}
-
-// Only a local disk can tell, so this is no substitute for the job list.
-fn first_being_written(listed: Manifest, originals: Side) -> Text? {
-  for entry in listed.entries {
-    if entry.found.kind is not :file or entry.same_file_as is not none { continue }
-    path = entry.path(originals.folders)
-    if originals.top.is_open_for_writing(path) == true { return originals.top.name_of(path) }
-  }
-
-  none
 }

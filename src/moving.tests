@@ -1,6 +1,7 @@
 import exec { FakeExec, FakeStreams, Scripts }
 import sockets { FakeSignals }
 import system { FakeDisk }
+import tasks
 import unix { FakeProcess }
 import ./disks { hard_link, put }
 

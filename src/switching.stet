@@ -11,6 +11,7 @@ import ./record { Record, Stage }
 import ./trees
 import ./verifying
 import ./volumes { Volume }
+import ./writers
 
 pub type Switch {
   pub readonly record: Record,
@@ -98,6 +99,8 @@ fn Switch.link_old_paths(self) {
 
 // Ends a committed move. `listed` is what was copied and verified.
 pub fn Switch.finish(self, listed: Manifest) -> Ending {
+  claim before Switch.discard_originals(switch) { were_found_unused(switch) }
+
   // Something that had a project open may have written to it since the last look.
   claim before Switch.discard_originals(switch) {
     identical(switch, self)
@@ -116,6 +119,7 @@ pub fn Switch.finish(self, listed: Manifest) -> Ending {
 
 // What the interrupted run knew is lost, so the copies are verified again.
 fn Switch.finish_after_crash(self) -> Ending {
+  claim before Switch.discard_originals(switch) { were_found_unused(switch) }
   claim before Switch.discard_originals(switch) {
     identical(switch, self) and verifying.verify returned _
   }
@@ -145,6 +149,20 @@ fn Switch.finish_after_crash(self) -> Ending {
   }
 
   @discard_originals()
+}
+
+// Once the originals were set aside, they had no writer. After that, a listing showed that nothing
+// outside them shares one of their files, and that they hadn't changed.
+spec fn were_found_unused(switch: Switch) -> Bool {
+  last writers.first_being_written(listed, originals) returned none
+    and originals.is_on(switch.source)
+    and originals.folders == switch.record.aside_names()
+    and after writers.first_being_written returned _ {
+      last manifest.list(top, originals.folders) returned later
+        and identical(top, switch.from)
+        and last Manifest.first_obstacle(later, _) returned none
+        and last Manifest.is_unchanged_in(listed, later, _) returned true
+    }
 }
 
 fn Switch.keep_originals(self) -> Ending {

@@ -1,0 +1,22 @@
+// Noticing programs that write to a group's projects while they're being moved.
+import tasks
+import ./copying { Side }
+import ./manifest { Manifest }
+
+// A write before this returns is found by verifying, and one after it by listing again.
+pub fn wait_to_settle(listed: Manifest, originals: Side) {
+  if tasks.sleep(listed.time_to_settle(Clock.now())) is not :woke {
+    fail originals.top.error("", :canceled)
+  }
+}
+
+// Only a local disk can tell, so this is no substitute for the job list.
+pub fn first_being_written(listed: Manifest, originals: Side) -> Text? {
+  for entry in listed.entries {
+    if entry.found.kind is not :file or entry.same_file_as is not none { continue }
+    path = entry.path(originals.folders)
+    if originals.top.is_open_for_writing(path) == true { return originals.top.name_of(path) }
+  }
+
+  none
+}
