@@ -20,17 +20,18 @@ claim never uses applying.apply except [rebalance]
 claim never uses moving.Mover.move except [applying.apply]
 claim never uses switching.begin except [moving.Mover.move]
 claim never uses switching.Switch.commit except [moving.Mover.move]
-claim never uses switching.Switch.finish except [moving.Mover.move]
+
+claim never uses switching.Switch.finish except [
+  moving.Mover.move,
+  switching.Switch.finish_after_crash,
+]
+
 claim never uses copying.copy_group except [moving.Mover.move]
 claim never uses switching.Switch.finish_after_crash except [switching.recover]
 claim never uses switching.Switch.undo except [switching.recover]
 
 // The same goes for each step on the way to removing the originals.
-claim never uses switching.Switch.discard_originals except [
-  switching.Switch.finish,
-  switching.Switch.finish_after_crash,
-]
-
+claim never uses switching.Switch.discard_originals except [switching.Switch.finish]
 claim never uses record.advance except [switching.Switch.commit, switching.Switch.discard_originals]
 
 claim never uses switching.Switch.clear except [

@@ -109,8 +109,12 @@ pub fn Switch.finish(self, listed: Manifest) -> Ending {
       and last Manifest.is_unchanged_in(listed, later, _) returned true
   }
 
-  later = manifest.list(@from, @record.aside_names())
-  if listed.is_unchanged_in(later, was_renamed: true) {
+  // Writers come first, since one that closes its file meanwhile still shows in the listing.
+  originals = Side.open(@source, @record.aside_names())
+  if writers.first_being_written(listed, originals) is not none { return @keep_originals() }
+  later = manifest.list(@from, originals.folders)
+  if later.first_obstacle(file_details.metadata_of(@from).device) is none
+      and listed.is_unchanged_in(later, was_renamed: true) {
     @discard_originals()
   } else {
     @keep_originals()
@@ -119,9 +123,8 @@ pub fn Switch.finish(self, listed: Manifest) -> Ending {
 
 // What the interrupted run knew is lost, so the copies are verified again.
 fn Switch.finish_after_crash(self) -> Ending {
-  claim before Switch.discard_originals(switch) { were_found_unused(switch) }
-  claim before Switch.discard_originals(switch) {
-    identical(switch, self) and verifying.verify returned _
+  claim before Switch.finish(switch, listed) {
+    identical(switch, self) and verifying.verify(listed, _, _) returned _
   }
 
   claim before verifying.verify(listed, originals, copies) {
@@ -132,6 +135,7 @@ fn Switch.finish_after_crash(self) -> Ending {
       and last manifest.list(top, originals.folders) returned found
       and identical(top, @from)
       and found == listed
+      and writers.wait_to_settle(listed, _) returned _
   }
 
   @publish()
@@ -140,6 +144,7 @@ fn Switch.finish_after_crash(self) -> Ending {
     return @keep_originals()
   }
 
+  writers.wait_to_settle(listed, originals)
   verifying.verify(
     listed,
     originals,
@@ -148,7 +153,7 @@ fn Switch.finish_after_crash(self) -> Ending {
     return @keep_originals()
   }
 
-  @discard_originals()
+  @finish(listed)
 }
 
 // Once the originals were set aside, they had no writer. After that, a listing showed that nothing
