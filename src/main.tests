@@ -7,7 +7,7 @@ import server/scenarios {
   CommandResult, becomes_true, check_concurrent, power_loss, main_host, run_command, start_command,
   write_file,
 }
-import ./disks { hard_link, put }
+import ./disks { hard_link, put, symlink }
 import ./scan
 
 const both = "--volume /a 100K 50 --volume /b 100K 20"
@@ -386,5 +386,30 @@ test "a project stays if a link's two names would need different copies" with sc
     expect main_host().run_function(() => io.read_text("/a/p/work/genome")) == "right"
     expect result.exit_code == 3
     expect result.stdout.contains("/a  p + q: p/work/genome is a symbolic link with another name")
+  })
+}
+
+test "a job program that's reached by a link on a volume isn't run" with scenarios {
+  with_one_move(() => {
+    Exec.register("/a/q/jobs", Script {})
+    main_host().run_function(() => {
+      put("/home/mallory/program", "")
+      symlink("/home/mallory/program", "/a/q/jobs")
+    })
+
+    expect run_command("{tight} --jobs-program /a/q/jobs") == CommandResult {
+      exit_code: 1,
+      stderr: "rebalance: couldn't list the running jobs: /a/q/jobs is on a volume, where users could change it\n",
+    }
+  })
+}
+
+// Mounts can't be made in a test, so a disk that ignores case gives the volume its second path.
+test "a job holds its project by the volume's other path, as with a bind mount" with scenarios {
+  with_one_move(() => {
+    main_host().edit_disk(disk => disk.ignores_case = true)
+    write_file("jobs", "/A/p/runs")
+    expect run_command("{tight} --apply --yes").exit_code == 3
+    expect_intact_on("/a")
   })
 }
