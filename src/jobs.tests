@@ -81,3 +81,28 @@ test "each refresh follows the links again" {
   jobs.refresh(all)
   expect jobs.is_busy(all[0], "q")
 }
+
+// The disk ignores case, so /A is a second path to /a, as a bind mount would be.
+table Place   | folder: Str | project: Str? | is_on_a_volume: Bool {
+  home        | "/home/ann" | none          | false
+  beside      | "/aa"       | none          | false
+  top         | "/b"        | none          | true
+  inside      | "/a/q"      | "/a/q"        | true
+  second_path | "/A/pp/run" | "/a/pp"       | true
+}
+
+test "a path counts wherever its links take it on the way, as a job and as a program" {
+  Fs.ignores_case = true
+  all = two_volumes()
+  way = [each(Place.all), each(Place.all), each(Place.home, Place.inside, Place.second_path)]
+  put("{way[2].folder}/end", "")
+  symlink("{way[2].folder}/end", "{way[1].folder}/middle")
+  symlink("{way[1].folder}/middle", "{way[0].folder}/start")
+  path = "{way[0].folder}/start"
+
+  put("/etc/jobs", path)
+  var jobs = Jobs(Source { files: ["/etc/jobs"] })
+  jobs.refresh(all)
+  expect jobs.busy == Set.of(way.filter_map(place => place.project.map(name => "{name}")))
+  expect is_on_a_volume(path, all) == way.any(place => place.is_on_a_volume)
+}
