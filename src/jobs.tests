@@ -106,3 +106,10 @@ test "a path counts wherever its links take it on the way, as a job and as a pro
   expect jobs.busy == Set.of(way.filter_map(place => place.project.map(name => "{name}")))
   expect is_on_a_volume(path, all) == way.any(place => place.is_on_a_volume)
 }
+
+test "a program's path may be relative, and may pass the top of a volume" {
+  all = two_volumes()
+  put("/home/program", "")
+  expect is_on_a_volume(each("../a/p/run/x", "../a/not_there_yet"), all)
+  expect not is_on_a_volume(each("../home/program", "/a/../home/program"), all)
+}

@@ -252,7 +252,7 @@ test "whatever fails, the next run ends with the projects whole, moved and still
   })
 }
 
-const operation_count = 400
+const operation_count = 500
 
 // Runs the move, and calls `meanwhile` just before one of its file operations.
 fn move_with(
