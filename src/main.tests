@@ -413,3 +413,19 @@ test "a job holds its project by the volume's other path, as with a bind mount" 
     expect_intact_on("/a")
   })
 }
+
+test "a plan leaves out a move whose many small files the receiver's disk can't hold"
+    with scenarios {
+  scenarios.run(main, autostart: false, () => {
+    main_host().run_function(() => {
+      for i in 0..30 { put("/a/many/{i}", "x") }
+      for i in 0..3 { put("/a/few/{i}", "x") }
+      io.make_folders("/b")
+    })
+
+    main_host().edit_disk(disk => disk.free_bytes = 60_000)
+    result = run_command("--volume /a 1K 30 --volume /b 1K 100 --jobs /dev/null --apply --yes")
+    expect result.stderr == "" and result.exit_code == 3
+    expect top_names() == ["few", "many", "few"]
+  })
+}
