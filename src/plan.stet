@@ -2,7 +2,12 @@
 import ./load { Load }
 
 // A volume is crowded above its `target`. No move may take it above its `limit`.
-pub data Volume { used: Load, target: Load, limit: Load }
+pub data Volume {
+  used: Load,
+  target: Load,
+  limit: Load,
+  disk_room: Int? = none,  // the bytes that are free on its disk, if that says
+}
 
 // Projects that have to move together. `home` is the position of their volume.
 pub data Group {
@@ -98,6 +103,20 @@ spec fn overfills_no_receiver(site: Site, moves: [Move]) -> Bool {
   }
 }
 
+// At each step's peak, the receiver's disk holds all that it has gained, with 4 KiB for each file.
+spec fn fits_every_disk(site: Site, moves: [Move]) -> Bool {
+  every step in 0..moves.size { fits_its_disk(site, moves[..step], moves[step]) }
+}
+
+spec fn fits_its_disk(site: Site, earlier: [Move], move: Move) -> Bool {
+  group = site.groups.get(move.group) else return false
+  receiver = site.volumes.get(move.to) else return false
+  room = receiver.disk_room else return true
+  bytes = bytes_after(site, earlier, move.to) + group.needs.bytes - receiver.used.bytes
+  files = files_after(site, earlier, move.to) + group.needs.files - receiver.used.files
+  bytes + files * 4_096 <= room
+}
+
 spec fn leaves_none_worse(site: Site, moves: [Move]) -> Bool {
   every at, volume in site.volumes {
     bytes_after(site, moves, at) <= max(volume.used.bytes, volume.target.bytes)
@@ -108,6 +127,7 @@ spec fn leaves_none_worse(site: Site, moves: [Move]) -> Bool {
 pub type Plan { pub readonly site: Site, pub readonly moves: List<Move> }
   // Each step takes a group that's free to move, once, to a volume that has room for it by then.
   claim every_step_is_safe(@site, @moves)
+  claim fits_every_disk(@site, @moves)
   // The harms that a rebalancer must never do are to take a volume over a limit, and to end up
   // crowding one, or adding to its crowding.
   claim overfills_no_receiver(@site, @moves)

@@ -76,14 +76,15 @@ fn measure(volume: Volume) -> Measured {
   Measured { volume, disk: volume.disk_space(), groups: ties.groups(contents), contents }
 }
 
-// The planner is told the volume's own use, limits that are no higher than the operator's, and the
-// chosen share of those.
+// The planner is told the volume's own use, limits that are no higher than the operator's, the
+// chosen share of those, and the room on its disk.
 spec fn states_volume(stated: plan.Volume, measured: Measured, target: Percent) -> Bool {
   stated.used == measured.contents.used
     and stated.limit.bytes <= measured.volume.limit.bytes
     and stated.limit.files <= measured.volume.limit.files
     and stated.target.bytes == stated.limit.bytes * target / 100
     and stated.target.files == stated.limit.files * target / 100
+    and (measured.disk.total <= 0 or stated.disk_room == measured.disk.available)
 }
 
 // The planner is told the group's own projects, size and pin.
