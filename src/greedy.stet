@@ -1,7 +1,7 @@
 // A quick planner for a site of any size. It keeps taking the move that gives the most relief for
 // the least copying, and then drops the moves that turned out not to be needed.
 import ./load { Load }
-import ./plan { Move, Plan, Site, has_room }
+import ./plan { Move, Plan, Site }
 import ./score
 
 // Two volumes that are short of different things can only trade projects if one of them gets more
@@ -40,7 +40,7 @@ fn best_option(site: Site, loads: [Load], is_settled: [Bool], nerve: Nerve) -> O
     if best is some(leader) and relief / effort < leader.relief_per_effort { continue }
 
     for to, receiver in site.volumes {
-      if to == group.home or not has_room(loads[to], group.needs, receiver.limit) { continue }
+      if to == group.home or not receiver.can_receive(loads[to], group.needs) { continue }
       received = loads[to].plus(group.size)
       if nerve is :cautious and not received.is_within(receiver.ceiling()) { continue }
       net_relief = relief - (score.crowding(receiver, received) - crowding[to])

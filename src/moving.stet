@@ -15,9 +15,6 @@ import ./verifying
 import ./volumes { Volume }
 import ./writers { first_being_written, wait_to_settle }
 
-// A disk stores a file in whole blocks, which are usually this large.
-const block_bytes = 4_096
-
 pub type Refusal = job_started | obstacle(Text) | no_room(Text) | open_for_writing(Text) | changed
 
 pub Refusal is Shown {
@@ -204,7 +201,7 @@ fn Mover.reserve(edit self, to: Size, needs: Load) -> Bool {
 
   if not plan.has_room(used, needs, receiver.limit) { return false }
   disk = receiver.disk_space()
-  if disk.total > 0 and needs.bytes + needs.files * block_bytes > disk.available { return false }
+  if disk.total > 0 and needs.bytes_on_disk() > disk.available { return false }
   if disk.files > 0 and needs.files > disk.files_free { return false }
 
   if edit @counts.get(to) is some(count) { count.used = used.plus(needs) }

@@ -32,6 +32,13 @@ pub fn has_room(used: Load, needs: Load, limit: Load) -> Bool {
   used.plus(needs).is_within(limit)
 }
 
+// Whether it can take `needs`, once earlier moves have left it with `load`.
+pub fn Volume.can_receive(self, load: Load, needs: Load) -> Bool {
+  if not has_room(load, needs, @limit) { return false }
+  room = @disk_room else return true
+  load.plus(needs).minus(@used).bytes_on_disk() <= room
+}
+
 // The most that a finished plan may leave on this volume.
 pub fn Volume.ceiling(self) -> Load { @target.plus(@used.above(@target)) }
 
@@ -134,7 +141,10 @@ pub type Plan { pub readonly site: Site, pub readonly moves: List<Move> }
   claim leaves_none_worse(@site, @moves)
 
 pub fn Plan.checked(site: Site, moves: [Move]) -> Plan? {
-  claim (result is not none) == (every_step_is_safe(site, moves) and leaves_none_worse(site, moves))
+  claim (result is not none)
+    == (every_step_is_safe(site, moves)
+      and fits_every_disk(site, moves)
+      and leaves_none_worse(site, moves))
   claim if result is some(plan) { plan.site == site and plan.moves == moves }
 
   var loads = site.loads(), moved = Set<Size>()
@@ -144,12 +154,12 @@ pub fn Plan.checked(site: Site, moves: [Move]) -> Plan? {
       moved.has(group) == any other in moves[..step] { other.group == group }
     }
 
-    invariant every_step_is_safe(site, moves[..step])
+    invariant every_step_is_safe(site, moves[..step]) and fits_every_disk(site, moves[..step])
 
     group = try site.groups.get(move.group)
     receiver = try site.volumes.get(move.to)
     if group.is_pinned or move.to == group.home or moved.has(move.group) { return none }
-    if not has_room(loads[move.to], group.needs, receiver.limit) { return none }
+    if not receiver.can_receive(loads[move.to], group.needs) { return none }
     site.make(move, edit loads)
     moved.add(move.group)
   }

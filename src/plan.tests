@@ -33,3 +33,13 @@ test "a step may fill a volume exactly, counting what it only needs meanwhile" {
   site = Site { ..crossed(), groups: [group(0, 40, files), group(1, 10, 30)] }
   expect (Plan.checked(site, [move(0, 1), move(1, 0)]) is not none) == (files == 9)
 }
+
+test "a step may fill the receiver's disk exactly, with a block for each file" {
+  room = 40 + 6 * 4_096 - each(0, 1)
+  site = Site {
+    volumes: [volume(98, 20), Volume { ..volume(0, 0), disk_room: room }],
+    groups: [group(0, 40, 5)],
+  }
+
+  expect (Plan.checked(site, [move(0, 1)]) is not none) == (room == 40 + 6 * 4_096)
+}

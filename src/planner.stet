@@ -2,7 +2,7 @@
 // could beat it, by branch and bound. On a large site it runs out of steps, and keeps its best.
 import ./greedy
 import ./load { Load }
-import ./plan { Move, Plan, Site, has_room }
+import ./plan { Move, Plan, Site }
 import ./score { Score }
 
 const usual_steps = 5_000_000  // about a second
@@ -151,7 +151,7 @@ fn Search.complete(edit self, edit ordering: Ordering) -> Bool {
     move = @chosen[i]
     needs = @site.groups[move.group].needs
     if ordering.is_made[i] { continue }
-    if not has_room(ordering.loads[move.to], needs, @site.volumes[move.to].limit) { continue }
+    if not @site.volumes[move.to].can_receive(ordering.loads[move.to], needs) { continue }
 
     @site.make(move, edit ordering.loads)
     ordering.moves.push(move)

@@ -60,6 +60,12 @@ fn model_best(site: Site, loads: [Load], moved: [Size]) -> (Int, Int)? {
       if to == each_group.home { continue }
       if load.bytes + each_group.size.bytes > 64 { continue }
       if load.files + each_group.size.files + 1 > 64 { continue }
+      gained = load.plus(each_group.size).minus(site.volumes[to].used)
+      if site.volumes[to].disk_room is some(room)
+          and gained.bytes + (gained.files + 1) * 4_096 > room {
+        continue
+      }
+
       var next = copy loads
       next[to].bytes += each_group.size.bytes
       next[to].files += each_group.size.files
@@ -94,8 +100,13 @@ fn random_site(edit rng: random.Rng) -> Site {
 
 test "on small sites, no sequence of moves beats the chosen one" {
   var rng = random.new(7), beat_the_quick_plan = 0
+  are_disks_tight = each(false, true)
   for _ in 0..1_500 {
-    site = random_site(edit rng)
+    var site = random_site(edit rng)
+    if are_disks_tight {
+      for edit one in site.volumes { one.disk_room = rng.below(50 * 4_096) }
+    }
+
     choice = choose(site)
     moved = choice.plan.moves.map(made => made.group)
     expect choice.is_best

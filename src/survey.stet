@@ -155,7 +155,14 @@ fn assemble(measured: [Measured], target: Percent, running: Jobs) -> Survey {
 
     used = on.contents.used
     limit = volumes.usable_limit(on.volume.limit, used, on.disk)
-    survey.site.volumes.push(plan.Volume { used, target: percent_of(limit, target), limit })
+    disk_room: Int? = if on.disk.total > 0 { on.disk.available } else { none }
+    survey.site.volumes.push(plan.Volume {
+      used,
+      target: percent_of(limit, target),
+      limit,
+      disk_room,
+    })
+
     for done, tied in on.groups {
       invariant pins_every_job(survey, running)
       invariant survey.site.groups.size == group_count(measured[..home]) + done

@@ -24,5 +24,6 @@ test "each volume's groups have their own sizes and pins, although their names a
     used: Load { bytes: 4, files: 4 },
     target: Load { bytes: 750, files: 7 },
     limit,
+    disk_room: found.volumes[1].disk_space().available,
   }
 }
