@@ -104,3 +104,12 @@ test "a link that has been given a name at another depth since the plan stops th
   hard_link("/a/p/link", "/a/q/deeper/link")
   expect steps.move(["p", "q"], 0, 1) fails verifying.Mismatch { path: "/a/q/deeper/link", .. }
 }
+
+test "a project with the longest name moves, although that name is taken" {
+  var steps = mover()
+  name = "n".repeat(255)
+  put("/a/{name}/x", "mine")
+  put("/b/{name}", "")
+  expect steps.move([name], 0, 1).ending == :finished
+  expect io.read_text("/a/{name}/x") == "mine"
+}
