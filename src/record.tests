@@ -37,3 +37,17 @@ test "a damaged record, or someone else's, isn't trusted" {
 
   expect read(receiver(), :copying) fails Untrusted { .. }
 }
+
+test "a new name is free and short enough, whatever the name that was taken" {
+  piece: Text = each("n", "é", "\t", system.decode_file_name([0xff]))
+  name = piece.repeat((255 - each(0..6)) / system.raw_name_bytes(piece).size)
+  put("/b/{name}", "")
+
+  // The numbers go on past 9, where they get longer.
+  for _ in 0..10 {
+    new_name = create(source(), [name], receiver()).new_names()[0]
+    expect system.raw_name_bytes(new_name).size <= 255 and not receiver().exists(new_name)
+    expect io.read("/b/.rebalance-copying").size <= room_for(source(), [name]).bytes
+    put("/b/{new_name}", "")
+  }
+}
