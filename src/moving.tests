@@ -111,5 +111,5 @@ test "a project with the longest name moves, although that name is taken" {
   put("/a/{name}/x", "mine")
   put("/b/{name}", "")
   expect steps.move([name], 0, 1).ending == :finished
-  expect io.read_text("/a/{name}/x") == "mine"
+  expect io.read_text(system.any_path("/a/{name}/x")) == "mine"
 }

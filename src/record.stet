@@ -11,6 +11,7 @@ import ./volumes { Volume }
 const prefix = ".rebalance-"
 const draft_name = ".rebalance-draft"
 const id_bytes = 8
+const max_name_bytes = 255
 
 pub type Stage =
   | copying    // The originals are the real projects, and the move can be undone.
@@ -51,13 +52,15 @@ pub fn leftovers(volume: io.Folder) -> List<Text> {
 
 // The most room that the record of a move can take on the receiving volume.
 pub fn room_for(from: Volume, names: [Text]) -> Load {
-  projects = names.map(name => Project { name, new_name: numbered(name, max_amount) })
+  projects = names.map(name => Project { name, new_name: "{name}.{max_amount}" })
   longest = Record { id: "00".repeat(id_bytes), from: from.real_path, projects }
   Load { bytes: json.encode(longest).size, files: 1 }
 }
 
 fn numbered(name: Str, number: Int) -> Text {
-  if number == 1 { name } else { "{name}.{number}" }
+  if number == 1 { return name }
+  ending = ".{number}"
+  "{name.first_bytes(max_name_bytes - ending.size)}{ending}"
 }
 
 // Starts a move. A project whose name is taken on the receiving volume gets a number after it.
