@@ -35,7 +35,7 @@ SPEC.md leaves these open. Each has the answer that the program gives today.
 - If no plan relieves everything, the one that relieves the most is offered.
 - A step may take its receiver above the target if later steps bring it back. If a run stops between them, it stays there until the next run.
 - A group moves at most once in a plan.
-- Each step also has to fit the free space on its receiver's disk, with 4 KiB to spare for each file.
+- Each step also has to fit the free space on its receiver's disk, with 4 KiB to spare for each file. What earlier steps free there is reckoned in the same way, so a later step may find less, and be refused.
 - A move's record needs one more file slot on the receiver, and a hundred bytes or so for each project. The preview's peaks include that.
 - A group also stays put if it has a hard link outside its volume's projects, a mount point, a pipe, a socket or a device.
 

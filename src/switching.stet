@@ -99,14 +99,9 @@ fn Switch.link_old_paths(self) {
 
 // Ends a committed move. `listed` is what was copied and verified.
 pub fn Switch.finish(self, listed: Manifest) -> Ending {
-  claim before Switch.discard_originals(switch) { were_found_unused(switch) }
-
   // Something that had a project open may have written to it since the last look.
   claim before Switch.discard_originals(switch) {
-    identical(switch, self)
-      and last manifest.list(top, @record.aside_names()) returned later
-      and identical(top, @from)
-      and last Manifest.is_unchanged_in(listed, later, _) returned true
+    identical(switch, self) and were_found_unused(self, listed)
   }
 
   // Writers come first, since one that closes its file meanwhile still shows in the listing.
@@ -158,7 +153,7 @@ fn Switch.finish_after_crash(self) -> Ending {
 
 // Once the originals were set aside, they had no writer. After that, a listing showed that nothing
 // outside them shares one of their files, and that they hadn't changed.
-spec fn were_found_unused(switch: Switch) -> Bool {
+spec fn were_found_unused(switch: Switch, listed: Manifest) -> Bool {
   last writers.first_being_written(listed, originals) returned none
     and originals.is_on(switch.source)
     and originals.folders == switch.record.aside_names()
